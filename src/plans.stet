@@ -1,0 +1,109 @@
+// What a plan is, the rules that make it safe, and the check that every plan has to pass.
+import ./compass { Angle, Arc, Bearing, Tick, direction, full_turn }
+import ./geometry { Position }
+import ./sites { Antenna, Site, Width }
+
+// Where an antenna's middle points, and how far that may be off in either direction.
+pub data Aim { bearing: Tick, room: Angle }
+
+pub data Plan {
+  aims: List<Aim?>,        // One for each antenna, which is none if it's switched off.
+  served_by: List<Size?>,  // One for each customer, so that nobody can have two antennas.
+}
+
+pub fn Plan.load(self, antenna: Size) -> Size { @served_by.count(server => server == antenna) }
+
+pub fn beam(width: Width, middle: Int) -> Arc {
+  Arc { start: direction(middle - width / 2), span: width }
+}
+
+// The rules, for every aim within the room for error.
+pub spec fn is_safe(site: Site, plan: Plan) -> Bool {
+  plan.aims.size == site.antennas.size
+    and plan.served_by.size == site.customers.size
+    and every index, customer in site.customers {
+      if plan.served_by[index] is some(server) {
+        server < site.antennas.size
+          and plan.aims[server] is some(aim)
+          and always_serves(site.antennas[server], aim, customer.position)
+      }
+    }
+    and every index, antenna in site.antennas {
+      plan.served_by.count(server => server == index) <= antenna.capacity
+        and if plan.aims[index] is some(aim) {
+          every arc in site.forbidden { always_avoids(antenna.width, aim, arc) }
+        }
+    }
+}
+
+pub spec fn always_serves(antenna: Antenna, aim: Aim, position: Position) -> Bool {
+  position.east * position.east + position.north * position.north <= antenna.range * antenna.range
+    and position.bearing() is some(bearing)
+    and always_covers(antenna.width, aim, bearing)
+}
+
+pub spec fn always_covers(width: Width, aim: Aim, bearing: Bearing) -> Bool {
+  every middle in aim.bearing - aim.room..=aim.bearing + aim.room {
+    is_in_beam(width, middle, bearing.tick) and is_in_beam(width, middle, bearing.ceiling())
+  }
+}
+
+pub spec fn always_avoids(width: Width, aim: Aim, forbidden: Arc) -> Bool {
+  every middle in aim.bearing - aim.room..=aim.bearing + aim.room {
+    every tick: Tick {
+      not (is_in_beam(width, middle, tick) and forbidden.has(tick))
+    }
+  }
+}
+
+// A direction is in a beam if it's at most half the width from the middle, one way or the other.
+pub spec fn is_in_beam(width: Int, middle: Int, tick: Int) -> Bool {
+  turn = (tick - middle).floor_mod(full_turn)
+  2 * turn <= width or 2 * (full_turn - turn) <= width
+}
+
+pub fn passes_check(site: Site, plan: Plan) -> Bool {
+  claim if result { is_safe(site, plan) }
+
+  if plan.aims.size != site.antennas.size { return false }
+  if plan.served_by.size != site.customers.size { return false }
+
+  for index, customer in site.customers {
+    server = plan.served_by[index] else continue
+    antenna = site.antennas.get(server) else return false
+    aim = plan.aims[server] else return false
+    if not serves(antenna, aim, customer.position) { return false }
+  }
+
+  for index, antenna in site.antennas {
+    if plan.load(index) > antenna.capacity { return false }
+    aim = plan.aims[index] else continue
+    if not site.forbidden.all(arc => avoids(antenna.width, aim, arc)) { return false }
+  }
+
+  true
+}
+
+fn serves(antenna: Antenna, aim: Aim, position: Position) -> Bool {
+  claim if result { always_serves(antenna, aim, position) }
+
+  antenna.reaches(position)
+    and position.bearing() is some(bearing)
+    and covers(antenna.width, aim, bearing)
+}
+
+// What's covered whatever the error is the beam with the room taken off each side.
+fn covers(width: Width, aim: Aim, bearing: Bearing) -> Bool {
+  claim if result { always_covers(width, aim, bearing) }
+
+  span = Angle.of(width - 2 * aim.room) else return false
+  Arc { start: direction(aim.bearing - span / 2), span }.covers(bearing)
+}
+
+// What some error could sweep is the beam with the room added to each side.
+fn avoids(width: Width, aim: Aim, forbidden: Arc) -> Bool {
+  claim if result { always_avoids(width, aim, forbidden) }
+
+  span = Angle.of(width + 2 * aim.room) else return false
+  not Arc { start: direction(aim.bearing - span / 2), span }.overlaps(forbidden)
+}
