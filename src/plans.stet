@@ -13,6 +13,8 @@ pub data Plan {
 
 pub fn Plan.load(self, antenna: Size) -> Size { @served_by.count(server => server == antenna) }
 
+pub fn Plan.served(self) -> Size { @served_by.count(server => server is not none) }
+
 pub fn beam(width: Width, middle: Int) -> Arc {
   Arc { start: direction(middle - width / 2), span: width }
 }

@@ -1,0 +1,133 @@
+// A slow model for small sites, which tries every assignment and every aim. It uses trigonometry,
+// and none of the program's functions.
+import random
+import ./compass { Arc }
+import ./geometry { Position }
+import ./sites { Antenna, Customer, Site }
+
+// What one antenna does in a plan. An antenna with no load has no room.
+pub data Duty { load: Int, room: Int }
+
+// A grid this small gives many ties, and many customers who are exactly on an edge.
+pub fn random_site(seed: u32, antennas: Int, customers: Int) -> Site {
+  var rng = random.new(seed), site = Site { antennas: [], forbidden: [], customers: [] }
+  for index in 0..antennas {
+    site.antennas.push(Antenna {
+      name: "a{index}",
+      width: [10, 30_00, 45_00, 90_00, 90_00, 135_00, 200_00, 359_90][rng.below(8)],
+      range: [3, 5, 9][rng.below(3)],
+      capacity: [1, 2, 3, 1000][rng.below(4)],
+    })
+
+    if index > 0 and rng.below(4) == 0 {
+      site.antennas[index] = Antenna { ..site.antennas[0], name: "a{index}" }
+    }
+  }
+
+  for _ in 0..[0, 0, 1, 2][rng.below(4)] {
+    start = (45_00 * rng.below(8) + [0, 1, 10_00, 359_99][rng.below(4)]) % 360_00
+    site.forbidden.push(Arc { start, span: [0, 20_00, 45_00][rng.below(3)] })
+  }
+
+  for index in 0..customers {
+    position = Position { east: rng.below(9) - 4, north: rng.below(9) - 4 }
+    site.customers.push(Customer { name: "c{index}", position })
+  }
+
+  site
+}
+
+// Returns hundredths of a degree from north, rounded so that equal directions are equal.
+pub fn angle_of(position: Position) -> F64 {
+  degrees = F64(position.east).atan2(F64(position.north)).to_degrees()
+  (1e8 * if degrees < 0.0 { degrees + 360.0 } else { degrees }).round() / 1e6
+}
+
+pub fn squared(position: Position) -> Int { position.east.pow(2) + position.north.pow(2) }
+
+// Returns the customers who have a direction, in clockwise order.
+pub fn clockwise_order(site: Site) -> List<Int> {
+  indexes = List.filled_by(site.customers.size, i => i)
+  indexes.filter(i => squared(site.customers[i].position) > 0).sorted_by(i => {
+    (angle_of(site.customers[i].position), squared(site.customers[i].position))
+  })
+}
+
+// Returns the room for error of a beam that covers the angles from `from` to `to`, if any does.
+pub fn room_for(site: Site, width: Int, from: F64, to: F64) -> Int? {
+  lowest = to.ceil().to_int() else panic("angles are finite")
+  highest = from.floor().to_int() else panic("angles are finite")
+  var aims = 0
+  for left in lowest - width..=highest {
+    var is_clear = true
+    for arc in site.forbidden {
+      for turn in [-360_00, 0, 360_00, -720_00] {
+        if left <= arc.start + turn + arc.span and arc.start + turn <= left + width {
+          is_clear = false
+        }
+      }
+    }
+
+    if is_clear { aims += 1 }
+  }
+
+  if aims == 0 { none } else { (aims - 1) / 2 }
+}
+
+// Returns the antennas' duties in every plan that has consecutive groups.
+pub fn every_plan(site: Site) -> Set<List<Duty>> {
+  positions = clockwise_order(site).map(i => site.customers[i].position)
+  count = positions.size
+  var rooms = Map<(Int, Int, Int), Int?>()
+  for index, antenna in site.antennas {
+    for first in 0..count {
+      for last in first..first + count {
+        to = angle_of(positions[last % count]) + if last >= count { 36_000.0 } else { 0.0 }
+        rooms[(index, first, last)] = room_for(site, antenna.width, angle_of(positions[first]), to)
+      }
+    }
+  }
+
+  // Each customer has a digit, which is an antenna's index, or -1 for none.
+  base = site.antennas.size + 1
+  var plans = Set<List<Duty>>()
+  for code in 0..base.pow(count) {
+    servers = List.filled_by(count, i => code / base.pow(i) % base - 1)
+    var duties = List<Duty>()
+    for index, antenna in site.antennas {
+      duties.push(duty_of(index, antenna, positions, servers, rooms) else break)
+    }
+
+    if duties.size == site.antennas.size { plans.add(duties) }
+  }
+
+  plans
+}
+
+fn duty_of(
+  index: Int,
+  antenna: Antenna,
+  positions: [Position],
+  servers: [Int],
+  rooms: Map<(Int, Int, Int), Int?>,
+) -> Duty? {
+  load = servers.count(server => server == index)
+  if load == 0 { return Duty { load, room: 0 } }
+  if load > antenna.capacity { return none }
+  for i, server in servers {
+    if server == index and squared(positions[i]) > antenna.range.pow(2) { return none }
+  }
+
+  // The group has to be met whole from some first customer, before anyone of another group.
+  var found = List<Int>()
+  for first in 0..servers.size {
+    var met = 0
+    for last in first..first + servers.size {
+      server = servers[last % servers.size]
+      if server == index { met += 1 } else if server != -1 { break }
+      if met == load and rooms[(index, first, last)] is some(room) { found.push(room) }
+    }
+  }
+
+  Duty { load, room: try found.max() }
+}

@@ -1,0 +1,43 @@
+import ./model { Duty, every_plan, random_site }
+import ./plans { Aim }
+import ./site_file
+
+fn plan_for(text: Str) -> Plan { make_plan(site_file.parse(text)) }
+
+fn Plan.duties(self) -> List<Duty> {
+  List.filled_by(@aims.size, i => Duty { load: @load(i), room: @aims[i]?.room else 0 })
+}
+
+fn total(duties: [Duty]) -> Int { duties.sum(duty => duty.load) }
+
+type AntennaCount = Int where 1 <= it <= 3
+
+test "no choice of consecutive groups is better" (seed: u32, antennas: AntennaCount) {
+  site = random_site(seed, antennas, 6)
+  ours = make_plan(site).duties()
+  plans = every_plan(site)
+  expect plans.has(ours)
+  expect plans.all(other => total(other) <= total(ours))
+}
+
+test "one beam serves both sides of due north" {
+  plan = plan_for(
+    "antenna a width 90 range 9 capacity 9\ncustomer w -1 1\ncustomer s 0 -1\ncustomer e 1 1"
+  )
+  expect plan == Plan { aims: [Aim { bearing: 0, room: 0 }], served_by: [0, none, 0] }
+}
+
+test "a site with nobody to serve leaves its antennas off" {
+  antenna = "antenna a width 90 range 9 capacity 9"
+  expect plan_for(antenna) == Plan { aims: [none], served_by: [] }
+  expect plan_for("{antenna}\nforbid 0 360\ncustomer c 1 1")
+    == Plan { aims: [none], served_by: [none] }
+}
+
+test "customers in one direction can be split between antennas" {
+  plan = plan_for(
+    "antenna long width 10 range 9 capacity 2\nantenna short width 10 range 2 capacity 2\n"
+      + "customer a 9 0\ncustomer b 1 0\ncustomer c 8 0\ncustomer d 2 0"
+  )
+  expect plan.served_by == [0, 1, 0, 1]
+}

@@ -1,0 +1,108 @@
+// Finds the groups that serve the most customers around the whole ring. A ring has no start, so
+// this looks for the best place to cut it, and sweeps one lap from there.
+import ./choices { Choices, Terms }
+import ./plans { Aim, Plan }
+import ./rings { Ring }
+import ./sites { Site }
+import ./sweeps { Run, Sweeper }
+
+pub type Search { site: read Site, ring: Ring }
+
+pub fn Search.new(site: Site) -> Search { Search { site, ring: Ring.of(site) } }
+
+// Returns the terms that ask for nothing more than the rules do.
+pub fn Search.loosest_terms(self) -> List<Terms> {
+  @site.antennas.map(antenna => Terms { max_load: min(antenna.capacity, @ring.lap()), min_room: 0 })
+}
+
+pub fn Search.fullest_plan(self) -> Plan {
+  @best_plan(@loosest_terms(), 0, @ring.lap()) else panic("serving nobody is always possible")
+}
+
+// Returns the plan that serves the most on these terms, or none if that's fewer than `needed`. No
+// plan serves more than `ceiling`.
+fn Search.best_plan(self, terms: [Terms], needed: Int, ceiling: Int) -> Plan? {
+  choices = List.filled_by(terms.size, i => Choices.of(@ring, @site.antennas[i], terms[i]))
+  cuts = cuts_to_try(choices, @ring.lap())
+  sweeper = Sweeper.new(choices, @chains(terms))
+  cut = try best_cut(sweeper, @ring.lap(), cuts, needed, ceiling)
+  sweep = sweeper.sweep(cut, cut + @ring.lap(), needed) else panic("this cut was swept before")
+  @plan_of(sweeper.runs(sweep))
+}
+
+// Swapping two antennas that are alike changes nothing, so they only need trying in one order.
+fn Search.chains(self, terms: [Terms]) -> List<List<Size>> {
+  indexes = List.filled_by(terms.size, i => Size(i))
+  indexes.group_by(i => (@site.antennas[i].width, @site.antennas[i].range, terms[i])).values()
+}
+
+// The places from `first` through `last`, each of which is a cut just before that place.
+type Cuts { first: Int, last: Int }
+
+// Returns a range of cuts such that every plan leaves one of them between its groups. Any place
+// gives such a range, since a group that holds the place starts no earlier than the longest run
+// through it. The shortest range is often one cut, as it is beside a forbidden direction.
+fn cuts_to_try(choices: [Choices], lap: Int) -> Cuts {
+  var shortest = Cuts { first: 0, last: max(lap - 1, 0) }
+  for last in 0..lap {
+    var first = last
+    for each in choices {
+      first = min(first, each.earliest_start[lap + last + 1] - lap)
+    }
+
+    if first >= 0 and last - first < shortest.last - shortest.first {
+      shortest = Cuts { first, last }
+    }
+  }
+
+  shortest
+}
+
+// No lap from one of these cuts serves more than `bound`. For a single cut, that's exact.
+type Branch { cuts: Cuts, bound: Int }
+
+fn is_more_promising(a: Branch, b: Branch) -> Bool {
+  (-a.bound, a.cuts.last - a.cuts.first, a.cuts.first)
+    < (-b.bound, b.cuts.last - b.cuts.first, b.cuts.first)
+}
+
+// Searches by branch and bound. One sweep from the first cut to a lap past the last contains all
+// their laps, so it bounds them all.
+fn best_cut(sweeper: Sweeper, lap: Int, cuts: Cuts, needed: Int, ceiling: Int) -> Int? {
+  var branches = Heap<Branch>(), to_beat = needed - 1
+
+  // The first cut goes by itself, since it's often as good as any, and then it prunes the others.
+  var parts = [Cuts { ..cuts, last: cuts.first }, Cuts { ..cuts, first: cuts.first + 1 }]
+  loop {
+    for part in parts {
+      if part.first > part.last or to_beat >= ceiling { continue }
+      sweep = sweeper.sweep(part.first, part.last + lap, to_beat + 1) else continue
+      branches.push(Branch { cuts: part, bound: min(sweep.served(), ceiling) }, is_more_promising)
+      if part.first == part.last { to_beat = sweep.served() }
+    }
+
+    best = (try branches.pop(is_more_promising)).cuts
+    if best.first == best.last { return best.first }
+    middle = (best.first + best.last) / 2
+    parts = [Cuts { ..best, last: middle }, Cuts { ..best, first: middle + 1 }]
+  }
+}
+
+fn Search.plan_of(self, runs: [Run]) -> Plan {
+  var aims = List<Aim?>.filled(@site.antennas.size, none)
+  var served_by = List<Size?>.filled(@site.customers.size, none)
+  for run in runs {
+    antenna = @site.antennas[run.antenna]
+    var group = List<Int>()
+    for place in run.start..run.end {
+      if antenna.reaches(@ring.stop(place).position) { group.push(place) }
+    }
+
+    first = group.first() else continue
+    aim = @ring.best_aim(antenna.width, first, group[group.size - 1])
+    aims[run.antenna] = aim else panic("a beam covers any part of a run")
+    for place in group { served_by[@ring.stop(place).customer] = run.antenna }
+  }
+
+  Plan { aims, served_by }
+}
