@@ -1,0 +1,77 @@
+import ./model { angle_of, clockwise_order, random_site, room_for, squared }
+import ./planner { make_plan }
+import ./site_file
+
+fn reasons(text: Str) -> List<Reason> {
+  site = site_file.parse(text)
+  left_out(site, make_plan(site)).map(entry => entry.reason)
+}
+
+test "some customers can't be served by any plan" {
+  expect reasons(
+    "antenna a width 30 range 9 capacity 9\nforbid 80 100\nforbid 120\n"
+      + "customer a 0 0\ncustomer b 0 10\ncustomer c 5 0\ncustomer d 5 -2"
+  ) == [:at_mast, :out_of_range, :forbidden, :gap_too_narrow]
+}
+
+test "a customer can lose out to others" {
+  expect reasons(
+    "antenna a width 30 range 9 capacity 2\ncustomer a 0 1\ncustomer b 0 2\ncustomer c 0 3\ncustomer d 1 0"
+  ) == [:full(0), :outside_beams]
+}
+
+type AntennaCount = Int where 1 <= it <= 4
+
+test "every reason is true" (seed: u32, antennas: AntennaCount) {
+  expect_true_reasons(random_site(seed, antennas, 14))
+}
+
+fn expect_true_reasons(site: Site) {
+  plan = make_plan(site)
+  for entry in left_out(site, plan) {
+    position = site.customers[entry.customer].position
+    angle = angle_of(position)
+    indexes = List.filled_by(site.antennas.size, i => Size(i))
+    reaching = indexes.filter(i => squared(position) <= site.antennas[i].range.pow(2))
+    facing = indexes.filter(i => turn_into_beam(site, plan, i, angle) is not none)
+    able = facing.filter(i => reaching.has(i))
+    expect match entry.reason {
+      :at_mast => squared(position) == 0
+      :out_of_range => reaching.is_empty()
+      :forbidden => site.forbidden.any(arc => turn_from(arc.start, angle) <= F64(arc.span))
+      :gap_too_narrow =>
+        reaching.all(i => room_for(site, site.antennas[i].width, angle, angle) is none)
+      :cut_off_from(i) => able.has(i) and is_cut_off(site, plan, i, entry.customer)
+      :full(i) => able.has(i) and able.all(j => plan.load(j) == site.antennas[j].capacity)
+      :beyond(i) => facing.has(i) and able.is_empty()
+      :outside_beams => facing.is_empty()
+    }
+  }
+}
+
+fn turn_from(start: Int, angle: F64) -> F64 {
+  turn = angle - F64(start.floor_mod(360_00))
+  if turn < 0.0 { turn + 36_000.0 } else { turn }
+}
+
+// Returns how far `angle` is from the beam's first edge, or none if it's outside the beam.
+fn turn_into_beam(site: Site, plan: Plan, antenna: Size, angle: F64) -> F64? {
+  width = site.antennas[antenna].width
+  turn = turn_from((try plan.aims[antenna]).bearing - width / 2, angle)
+  if turn <= F64(width) { turn } else { none }
+}
+
+// Says whether another antenna's customer stands between this one and the antenna's group.
+fn is_cut_off(site: Site, plan: Plan, antenna: Size, customer: Size) -> Bool {
+  across_beam = clockwise_order(site)
+    .filter_map(
+      i => (try turn_into_beam(site, plan, antenna, angle_of(site.customers[i].position)), i)
+    )
+    .sorted_by(((turn, _)) => turn)
+    .map(((_, i)) => i)
+  place = across_beam.find(customer) else return false
+  member = across_beam.find_where(i => plan.served_by[i] == antenna) else return false
+  across_beam[min(place, member)..max(place, member)].any(
+    i => plan.served_by[i] is some(other) and other != antenna
+  )
+}
