@@ -1,0 +1,66 @@
+// Writes a plan for people to read.
+import ./compass { Arc, clockwise, in_degrees }
+import ./plans { Aim, Plan, beam }
+import ./reasons { Reason, left_out }
+import ./sites { Site }
+
+pub fn describe(site: Site, plan: Plan) -> Text {
+  var text =
+    "Serving {plan.served()} of {site.customers.size.with_noun("customer", "customers")}.\n"
+  for index, antenna in site.antennas {
+    text.add("\n{antenna.name}: ")
+    text.add(
+      if plan.aims[index] is some(aim) {
+        describe_beam(site, plan, index, aim)
+      } else {
+        "switch off, no customers\n"
+      }
+    )
+  }
+
+  entries = left_out(site, plan)
+  if not entries.is_empty() { text.add("\nLeft out:\n") }
+  for entry in entries {
+    text.add("  {site.customers[entry.customer].name}: {describe_reason(site, entry.reason)}\n")
+  }
+
+  text
+}
+
+fn describe_beam(site: Site, plan: Plan, index: Size, aim: Aim) -> Text {
+  antenna = site.antennas[index]
+  arc = beam(antenna.width, aim.bearing)
+  "aim {in_degrees(aim.bearing)} ± {in_degrees(aim.room)}, "
+    + "beam {in_degrees(arc.start)} to {in_degrees(arc.end())}, "
+    + "load {plan.load(index)} of {antenna.capacity}\n"
+    + describe_group(site, plan, index, arc)
+}
+
+// Lists an antenna's customers clockwise across its beam.
+fn describe_group(site: Site, plan: Plan, antenna: Size, arc: Arc) -> Text {
+  var lines = List<(Int, Text)>()
+  for index, customer in site.customers {
+    if plan.served_by[index] != antenna { continue }
+    bearing = customer.position.bearing() else panic("a served customer has a bearing")
+    lines.push(
+      (clockwise(arc.start, bearing.tick), "  {customer.name} at {in_degrees(bearing.tick)}\n")
+    )
+  }
+
+  lines.sort_by(line => line.0)
+  lines.map(line => line.1).join("")
+}
+
+fn describe_reason(site: Site, reason: Reason) -> Text {
+  match reason {
+    :at_mast => "at the mast itself, in no direction"
+    :out_of_range => "out of every antenna's range"
+    :forbidden => "in a forbidden direction"
+    :gap_too_narrow => "no antenna in range fits between the forbidden directions on either side"
+    :cut_off_from(i) =>
+      "in the beam of {site.antennas[i].name}, but cut off from its group by another"
+    :full(i) => "in the beam of {site.antennas[i].name}, which is full"
+    :beyond(i) => "in the direction of {site.antennas[i].name}, but out of its range"
+    :outside_beams => "outside every beam"
+  }
+}
