@@ -1,4 +1,5 @@
-// Makes the plan for a site.
+// Makes the plan for a site. It serves as many customers as it can, and then evens out the loads.
+import ./fairness { Draft }
 import ./plans { Plan, is_safe, passes_check }
 import ./search { Search }
 import ./sites { Site }
@@ -6,7 +7,11 @@ import ./sites { Site }
 pub fn make_plan(site: Site) -> Plan {
   claim is_safe(site, result)
 
-  plan = Search.new(site).fullest_plan()
+  search = Search.new(site)
+  var draft = Draft.new(search)
+  draft.balance(site, search)
+
+  plan = draft.plan
   if not passes_check(site, plan) { panic("the search made a plan that breaks the rules") }
   plan
 }

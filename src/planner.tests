@@ -18,6 +18,37 @@ test "no choice of consecutive groups is better" (seed: u32, antennas: AntennaCo
   plans = every_plan(site)
   expect plans.has(ours)
   expect plans.all(other => total(other) <= total(ours))
+  for other in plans {
+    if total(other) == total(ours) { expect not is_better_balanced(site, other, ours) }
+  }
+}
+
+// Says whether `other` relieves some antenna, and only by loading ones that stay less busy.
+fn is_better_balanced(site: Site, other: [Duty], ours: [Duty]) -> Bool {
+  indexes = List.filled_by(ours.size, i => i)
+  indexes.any(
+    i => other[i].load < ours[i].load and indexes.all(j => {
+      other[j].load <= ours[j].load
+        or other[j].load * site.antennas[i].capacity < ours[i].load * site.antennas[j].capacity
+    })
+  )
+}
+
+fn village(name: Str, north: Int, size: Int) -> Text {
+  List.filled_by(size, i => "customer {name}{i} {i} {north}\n").join("")
+}
+
+fn Plan.loads(self) -> List<Int> { @duties().map(duty => duty.load) }
+
+test "loads are in proportion to capacities" {
+  antennas = "antenna a width 90 range 999 capacity 20\nantenna b width 90 range 999 capacity 40\n"
+  expect plan_for(antennas + village("n", 100, 12)).loads() == [4, 8]
+}
+
+test "one antenna that has to be full doesn't stop the others from sharing" {
+  antennas = "antenna a width 90 range 999 capacity 10\nantenna b width 90 range 200 capacity 10\n"
+    + "antenna c width 90 range 200 capacity 10\n"
+  expect plan_for(antennas + village("n", 900, 15) + village("s", -100, 10)).loads() == [10, 5, 5]
 }
 
 test "one beam serves both sides of due north" {

@@ -19,6 +19,11 @@ pub fn Search.fullest_plan(self) -> Plan {
   @best_plan(@loosest_terms(), 0, @ring.lap()) else panic("serving nobody is always possible")
 }
 
+// Returns a plan that meets stricter terms and still serves `most`, as the fullest plan does.
+pub fn Search.plan_serving(self, most: Int, terms: [Terms]) -> Plan? {
+  @best_plan(terms, most, most)
+}
+
 // Returns the plan that serves the most on these terms, or none if that's fewer than `needed`. No
 // plan serves more than `ceiling`.
 fn Search.best_plan(self, terms: [Terms], needed: Int, ceiling: Int) -> Plan? {

@@ -1,0 +1,76 @@
+// Improves a plan without losing a customer, always helping the antenna that's worst off first.
+import ./choices { Terms }
+import ./plans { Plan }
+import ./search { Search }
+import ./sites { Site }
+
+// A plan that serves the most, and the terms that it has been held to so far.
+pub type Draft { pub readonly plan: Plan, terms: List<Terms> }
+
+pub fn Draft.new(search: Search) -> Draft {
+  Draft { plan: search.fullest_plan(), terms: search.loosest_terms() }
+}
+
+// Slightly stricter terms for one antenna.
+type Step { antenna: Size, terms: Terms }
+
+// Lowers the loads one customer at a time, from the largest share of a capacity down.
+pub fn Draft.balance(edit self, site: Site, search: Search) {
+  var steps = List<Step>()
+  for antenna, terms in @terms {
+    for max_load in reverse 0..terms.max_load {
+      steps.push(Step { antenna, terms: Terms { ..terms, max_load } })
+    }
+  }
+
+  steps.sort_with((a, b) => relieves_busier(site, a, b))
+  @tighten(search, steps)
+}
+
+// Compares the shares of their capacities that the two steps would take a customer from.
+fn relieves_busier(site: Site, a: Step, b: Step) -> Bool {
+  i128(a.terms.max_load + 1) * site.antennas[b.antenna].capacity
+    > i128(b.terms.max_load + 1) * site.antennas[a.antenna].capacity
+}
+
+// Takes the steps in order. When one would lose a customer, that antenna's terms are final, and the
+// others carry on without it.
+fn Draft.tighten(edit self, search: Search, take steps: List<Step>) {
+  loop {
+    taken = @take_steps(search, steps)
+    stuck = steps.get(taken)?.antenna else return
+    steps = steps[taken..].filter(step => step.antenna != stuck)
+  }
+}
+
+// Takes as many of the first steps as it can, by binary search, and returns how many that is.
+fn Draft.take_steps(edit self, search: Search, steps: [Step]) -> Int {
+  var taken = 0, too_many = steps.size + 1, is_first_try = true
+  loop {
+    free = @count_met(steps[taken..too_many - 1])
+    apply(edit @terms, steps[taken..taken + free])
+    taken += free
+    if taken + 1 == too_many { return taken }
+
+    // Once one antenna is stuck, the next often is too, and then one search is enough to show it.
+    attempt = if is_first_try { taken + 1 } else { (taken + too_many) / 2 }
+    is_first_try = false
+    var terms = copy @terms
+    apply(edit terms, steps[taken..attempt])
+    if search.plan_serving(@plan.served(), terms) is some(plan) {
+      (@plan, @terms, taken) = (plan, terms, attempt)
+    } else {
+      too_many = attempt
+    }
+  }
+}
+
+// Counts the first steps that the plan already meets, which need no search.
+fn Draft.count_met(self, steps: [Step]) -> Int {
+  loads = List.filled_by(@terms.size, antenna => @plan.load(antenna))
+  steps.find_where(step => loads[step.antenna] > step.terms.max_load) else steps.size
+}
+
+fn apply(edit terms: List<Terms>, steps: [Step]) {
+  for step in steps { terms[step.antenna] = step.terms }
+}
