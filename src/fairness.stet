@@ -33,6 +33,20 @@ fn relieves_busier(site: Site, a: Step, b: Step) -> Bool {
     > i128(b.terms.max_load + 1) * site.antennas[a.antenna].capacity
 }
 
+// Raises the room for error a tick at a time, from the least up. It keeps the loads as they are.
+pub fn Draft.widen_room(edit self, site: Site, search: Search) {
+  var steps = List<Step>()
+  for antenna, terms in @terms {
+    if terms.max_load == 0 { continue }
+    for min_room in 1..=site.antennas[antenna].width / 2 {
+      steps.push(Step { antenna, terms: Terms { ..terms, min_room } })
+    }
+  }
+
+  steps.sort_by_int(step => step.terms.min_room)
+  @tighten(search, steps)
+}
+
 // Takes the steps in order. When one would lose a customer, that antenna's terms are final, and the
 // others carry on without it.
 fn Draft.tighten(edit self, search: Search, take steps: List<Step>) {
@@ -68,7 +82,12 @@ fn Draft.take_steps(edit self, search: Search, steps: [Step]) -> Int {
 // Counts the first steps that the plan already meets, which need no search.
 fn Draft.count_met(self, steps: [Step]) -> Int {
   loads = List.filled_by(@terms.size, antenna => @plan.load(antenna))
-  steps.find_where(step => loads[step.antenna] > step.terms.max_load) else steps.size
+  unmet = steps.find_where(step => {
+    loads[step.antenna] > step.terms.max_load
+      or (@plan.aims[step.antenna] is some(aim) and aim.room < step.terms.min_room)
+  })
+
+  unmet else steps.size
 }
 
 fn apply(edit terms: List<Terms>, steps: [Step]) {

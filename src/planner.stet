@@ -1,4 +1,5 @@
-// Makes the plan for a site. It serves as many customers as it can, and then evens out the loads.
+// Makes the plan for a site. It serves as many customers as it can, then evens out the loads, and
+// then leaves as much room for error as those loads allow.
 import ./fairness { Draft }
 import ./plans { Plan, is_safe, passes_check }
 import ./search { Search }
@@ -10,6 +11,7 @@ pub fn make_plan(site: Site) -> Plan {
   search = Search.new(site)
   var draft = Draft.new(search)
   draft.balance(site, search)
+  draft.widen_room(site, search)
 
   plan = draft.plan
   if not passes_check(site, plan) { panic("the search made a plan that breaks the rules") }

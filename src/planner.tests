@@ -20,6 +20,7 @@ test "no choice of consecutive groups is better" (seed: u32, antennas: AntennaCo
   expect plans.all(other => total(other) <= total(ours))
   for other in plans {
     if total(other) == total(ours) { expect not is_better_balanced(site, other, ours) }
+    expect not has_more_room(other, ours)
   }
 }
 
@@ -32,6 +33,24 @@ fn is_better_balanced(site: Site, other: [Duty], ours: [Duty]) -> Bool {
         or other[j].load * site.antennas[i].capacity < ours[i].load * site.antennas[j].capacity
     })
   )
+}
+
+// Says whether `other` has the same loads and gives some antenna more room, while any that it takes
+// room from still have more than that one had.
+fn has_more_room(other: [Duty], ours: [Duty]) -> Bool {
+  indexes = List.filled_by(ours.size, i => i)
+  indexes.all(i => other[i].load == ours[i].load) and indexes.any(i => {
+    other[i].room > ours[i].room
+      and indexes.all(j => other[j].room >= ours[j].room or other[j].room > ours[i].room)
+  })
+}
+
+test "of two ways to pair customers, the one with more room is chosen" {
+  plan = plan_for(
+    "antenna a width 180 range 9 capacity 2\nantenna b width 180 range 9 capacity 2\n"
+      + "customer n 0 1\ncustomer se 1 -1\ncustomer s 0 -1\ncustomer nw -1 1"
+  )
+  expect plan.duties() == [Duty { load: 2, room: 67_50 }, Duty { load: 2, room: 67_50 }]
 }
 
 fn village(name: Str, north: Int, size: Int) -> Text {
