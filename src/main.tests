@@ -42,6 +42,15 @@ test "prints the plan for a file, or for standard input" with scenarios {
   })
 }
 
+test "says so when another order of the antennas might serve more" with scenarios {
+  lines = List.filled_by(10, i => "customer c{i} {i} 9\n")
+    + List.filled_by(9, i => "antenna a{i} width 1 range {90 + i} capacity 2\n")
+  with_tool(() => {
+    expect run_command("", input: lines.join("")).stdout
+      .starts_with("Serving 9 of 10 customers.\nThere are too many kinds of antenna")
+  })
+}
+
 test "a mistake in the site exits with 1, and prints no plan" with scenarios {
   with_tool(() => {
     expect run_command("", input: "{farm}\nmast 1")

@@ -5,8 +5,10 @@ import ./plans { Plan, is_safe, passes_check }
 import ./search { Search }
 import ./sites { Site }
 
-pub fn make_plan(site: Site) -> Plan {
-  claim is_safe(site, result)
+pub data Outcome { plan: Plan, is_certainly_fullest: Bool }
+
+pub fn make_plan(site: Site) -> Outcome {
+  claim is_safe(site, result.plan)
 
   search = Search.new(site)
   var draft = Draft.new(search)
@@ -15,5 +17,5 @@ pub fn make_plan(site: Site) -> Plan {
 
   plan = draft.plan
   if not passes_check(site, plan) { panic("the search made a plan that breaks the rules") }
-  plan
+  Outcome { plan, is_certainly_fullest: search.is_certainly_most(plan.served()) }
 }

@@ -2,7 +2,7 @@ import ./model { Duty, every_plan, random_site }
 import ./plans { Aim }
 import ./site_file
 
-fn plan_for(text: Str) -> Plan { make_plan(site_file.parse(text)) }
+fn plan_for(text: Str) -> Plan { make_plan(site_file.parse(text)).plan }
 
 fn Plan.duties(self) -> List<Duty> {
   List.filled_by(@aims.size, i => Duty { load: @load(i), room: @aims[i]?.room else 0 })
@@ -14,7 +14,7 @@ type AntennaCount = Int where 1 <= it <= 3
 
 test "no choice of consecutive groups is better" (seed: u32, antennas: AntennaCount) {
   site = random_site(seed, antennas, 6)
-  ours = make_plan(site).duties()
+  ours = make_plan(site).plan.duties()
   plans = every_plan(site)
   expect plans.has(ours)
   expect plans.all(other => total(other) <= total(ours))
@@ -90,4 +90,14 @@ test "customers in one direction can be split between antennas" {
       + "customer a 9 0\ncustomer b 1 0\ncustomer c 8 0\ncustomer d 2 0"
   )
   expect plan.served_by == [0, 1, 0, 1]
+}
+
+// Each antenna has its own range, so no two are alike.
+fn different_antennas(count: Int, width: Int) -> Text {
+  List.filled_by(count, i => "antenna a{i} width {width} range {900 + i} capacity 3\n").join("")
+}
+
+test "with too many antennas to try every order, a plan that can't be beaten is still certain" {
+  outcome = make_plan(site_file.parse(different_antennas(30, 20) + village("n", 100, 60)))
+  expect outcome.is_certainly_fullest and outcome.plan.loads() == List.filled(30, 2)
 }

@@ -4,7 +4,7 @@ import ./site_file
 
 fn reasons(text: Str) -> List<Reason> {
   site = site_file.parse(text)
-  left_out(site, make_plan(site)).map(entry => entry.reason)
+  left_out(site, make_plan(site).plan).map(entry => entry.reason)
 }
 
 test "some customers can't be served by any plan" {
@@ -26,8 +26,12 @@ test "every reason is true" (seed: u32, antennas: AntennaCount) {
   expect_true_reasons(random_site(seed, antennas, 14))
 }
 
+test "every reason is true where only some orders of the antennas are tried" {
+  expect_true_reasons(random_site(u32(each(0..40)), 11, 40))
+}
+
 fn expect_true_reasons(site: Site) {
-  plan = make_plan(site)
+  plan = make_plan(site).plan
   for entry in left_out(site, plan) {
     position = site.customers[entry.customer].position
     angle = angle_of(position)

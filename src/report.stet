@@ -1,12 +1,18 @@
 // Writes a plan for people to read.
 import ./compass { Arc, clockwise, in_degrees }
+import ./planner { Outcome }
 import ./plans { Aim, Plan, beam }
 import ./reasons { Reason, left_out }
 import ./sites { Site }
 
-pub fn describe(site: Site, plan: Plan) -> Text {
-  var text =
-    "Serving {plan.served()} of {site.customers.size.with_noun("customer", "customers")}.\n"
+pub fn describe(site: Site, outcome: Outcome) -> Text {
+  plan = outcome.plan
+  customers = if site.customers.size == 1 { "customer" } else { "customers" }
+  var text = "Serving {plan.served()} of {site.customers.size} {customers}.\n"
+  if not outcome.is_certainly_fullest {
+    text.add("There are too many kinds of antenna to try every order, so another may serve more.\n")
+  }
+
   for index, antenna in site.antennas {
     text.add("\n{antenna.name}: ")
     text.add(

@@ -1,6 +1,7 @@
 // Finds the groups that serve the most customers around the whole ring. A ring has no start, so
 // this looks for the best place to cut it, and sweeps one lap from there.
 import ./choices { Choices, Terms }
+import ./orders { Orders }
 import ./plans { Aim, Plan }
 import ./rings { Ring }
 import ./sites { Site }
@@ -19,6 +20,13 @@ pub fn Search.fullest_plan(self) -> Plan {
   @best_plan(@loosest_terms(), 0, @ring.lap()) else panic("serving nobody is always possible")
 }
 
+// Says whether `served`, which the fullest plan serves, is known to be the most in any order.
+pub fn Search.is_certainly_most(self, served: Int) -> Bool {
+  terms = @loosest_terms()
+  Orders.of(@site.antennas, terms).is_complete
+    or served == min(@ring.lap(), terms.sum(each => each.max_load))
+}
+
 // Returns a plan that meets stricter terms and still serves `most`, as the fullest plan does.
 pub fn Search.plan_serving(self, most: Int, terms: [Terms]) -> Plan? {
   @best_plan(terms, most, most)
@@ -28,27 +36,26 @@ pub fn Search.plan_serving(self, most: Int, terms: [Terms]) -> Plan? {
 // plan serves more than `ceiling`.
 fn Search.best_plan(self, terms: [Terms], needed: Int, ceiling: Int) -> Plan? {
   choices = List.filled_by(terms.size, i => Choices.of(@ring, @site.antennas[i], terms[i]))
-  cuts = cuts_to_try(choices, @ring.lap())
-  sweeper = Sweeper.new(choices, @chains(terms))
+  orders = Orders.of(@site.antennas, terms)
+
+  // Moving a plan's cut changes which antenna is first, so if orders are missing, every cut counts.
+  cuts = if orders.is_complete { cuts_to_try(choices, @ring.lap()) } else { all_cuts(@ring.lap()) }
+  sweeper = Sweeper.new(choices, orders.chains)
   cut = try best_cut(sweeper, @ring.lap(), cuts, needed, ceiling)
   sweep = sweeper.sweep(cut, cut + @ring.lap(), needed) else panic("this cut was swept before")
   @plan_of(sweeper.runs(sweep))
 }
 
-// Swapping two antennas that are alike changes nothing, so they only need trying in one order.
-fn Search.chains(self, terms: [Terms]) -> List<List<Size>> {
-  indexes = List.filled_by(terms.size, i => Size(i))
-  indexes.group_by(i => (@site.antennas[i].width, @site.antennas[i].range, terms[i])).values()
-}
-
 // The places from `first` through `last`, each of which is a cut just before that place.
 type Cuts { first: Int, last: Int }
+
+fn all_cuts(lap: Int) -> Cuts { Cuts { first: 0, last: max(lap - 1, 0) } }
 
 // Returns a range of cuts such that every plan leaves one of them between its groups. Any place
 // gives such a range, since a group that holds the place starts no earlier than the longest run
 // through it. The shortest range is often one cut, as it is beside a forbidden direction.
 fn cuts_to_try(choices: [Choices], lap: Int) -> Cuts {
-  var shortest = Cuts { first: 0, last: max(lap - 1, 0) }
+  var shortest = all_cuts(lap)
   for last in 0..lap {
     var first = last
     for each in choices {

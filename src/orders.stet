@@ -1,0 +1,42 @@
+// Chooses which orders of the antennas around the mast a search tries. The answer is a list of
+// chains: antennas in one chain keep their order, and every interleaving of the chains is tried.
+import ./choices { Terms }
+import ./sites { Antenna }
+
+// A sweep's time and memory grow with its stages. This many allow any eight antennas in any order.
+const max_stages = 256
+
+pub data Orders {
+  chains: List<List<Size>>,
+  is_complete: Bool,  // Whether every order is as good as one of these.
+}
+
+pub fn Orders.of(antennas: [Antenna], terms: [Terms]) -> Orders {
+  // Swapping two antennas that are alike changes nothing, so they only need trying in one order.
+  indexes = List.filled_by(antennas.size, i => Size(i))
+  alike = indexes.group_by(i => (kind_of(antennas[i]), terms[i])).values()
+  if is_affordable(alike) { return Orders { chains: alike, is_complete: true } }
+
+  // These chains ignore the terms, so stricter terms never bring an order that wasn't tried before.
+  var chains = indexes.group_by(i => kind_of(antennas[i])).values()
+  while not is_affordable(chains) {
+    chains.sort_by(chain => chain.size)
+    shortest = chains.remove(0)
+    chains[0].append(shortest)
+  }
+
+  Orders { chains, is_complete: false }
+}
+
+fn kind_of(antenna: Antenna) -> (Int, Int, Int) { (antenna.width, antenna.range, antenna.capacity) }
+
+fn is_affordable(chains: [List<Size>]) -> Bool {
+  if chains.size <= 1 { return true }  // One chain can't be merged any further.
+  var stages = 1
+  for chain in chains {
+    stages *= chain.size + 1
+    if stages > max_stages { return false }
+  }
+
+  true
+}

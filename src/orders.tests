@@ -1,0 +1,16 @@
+fn orders_for(ranges: [Int]) -> Orders {
+  antennas = ranges.map(range => Antenna { name: "", width: 90_00, range, capacity: 1 })
+  Orders.of(antennas, ranges.map(_ => Terms { max_load: 1, min_room: 0 }))
+}
+
+test "antennas that are alike share a chain" {
+  expect orders_for([5, 7, 5]) == Orders { chains: [[0, 2], [1]], is_complete: true }
+  expect orders_for(List.filled(300, 5)).is_complete
+}
+
+test "up to eight different antennas are tried in every order, and no antenna is ever lost" {
+  count = each(1..=40)
+  orders = orders_for(List.filled_by(count, i => i + 1))
+  expect orders.is_complete == (count <= 8)
+  expect orders.chains.join([]).sorted() == List.filled_by(count, i => Size(i))
+}
