@@ -13,7 +13,12 @@ fn total(duties: [Duty]) -> Int { duties.sum(duty => duty.load) }
 type AntennaCount = Int where 1 <= it <= 3
 
 test "no choice of consecutive groups is better" (seed: u32, antennas: AntennaCount) {
-  site = random_site(seed, antennas, 6)
+  expect_best(random_site(seed, antennas, 6))
+}
+
+test "nor is any with four antennas" { expect_best(random_site(u32(each(0..60)), 4, 6)) }
+
+fn expect_best(site: Site) {
   ours = make_plan(site).plan.duties()
   plans = every_plan(site)
   expect plans.has(ours)

@@ -1,0 +1,33 @@
+import ./planner { make_plan }
+import ./site_file
+
+fn left_out_lines(text: Str) -> Text {
+  site = site_file.parse(text)
+  describe(site, make_plan(site)).cut_text("Left out:\n").1 else ""
+}
+
+test "explains those who are in no beam, or in a full one" {
+  expect left_out_lines(
+    "antenna a width 30 range 9 capacity 2\nforbid 170\nforbid 190\ncustomer home 0 0\n"
+      + "customer n1 0 1\ncustomer n2 0 2\ncustomer n3 0 3\ncustomer e 1 0\ncustomer s 0 -1"
+  )
+    == "  home: at the mast itself, in no direction\n"
+      + "  n3: in the beam of a, which is full\n"
+      + "  e: outside every beam\n"
+      + "  s: no antenna in range fits between the forbidden directions on either side\n"
+}
+
+test "explains one who is beyond the only beam that faces them" {
+  expect left_out_lines(
+    "antenna short width 30 range 5 capacity 2\nantenna long width 30 range 9 capacity 2\n"
+      + "customer n1 0 1\ncustomer n9 0 9\ncustomer s8 0 -8\ncustomer s9 0 -9"
+  ) == "  n9: in the direction of short, but out of its range\n"
+}
+
+test "explains one who could only be served by interleaving two groups" {
+  expect left_out_lines(
+    "antenna short width 90 range 20 capacity 9\nantenna long width 10 range 200 capacity 2\n"
+      + "customer near1 1 10\ncustomer near2 2 10\ncustomer far1 30 100\ncustomer far2 40 100\n"
+      + "customer near3 10 10"
+  ) == "  near3: in the beam of short, but cut off from its group by another\n"
+}
