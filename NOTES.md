@@ -16,3 +16,20 @@
 5. An aim that is off by no more than its room for error still keeps rules 1 and 4.
 6. Customers on either side of due north are neighbors, like any others.
 7. No other choice of consecutive groups serves more customers, unless the plan says that it may.
+
+## Other rules
+- A customer who is exactly on a beam's edge, or exactly at its range, is inside it.
+- Aims are whole hundredths of a degree, so a beam stays at least 0.01° from a forbidden direction.
+- A beam's edge is a whole-number direction within 1e-15 radians of its printed bearing, and exactly
+  on it at multiples of 45°.
+- Customers in the very same direction are ordered nearest first, and then as in the file. A group
+  can end partway through them.
+- A beam covers the whole arc from its group's first customer to its last. Those in between who are
+  out of its range are left out, and don't break the group.
+- When there isn't capacity for everyone, balance and room for error decide who is served. Being
+  nearer, or earlier in the file, gives no priority.
+- A customer at the mast itself has no direction, and is left out.
+- An antenna with no customers gets no aim, and the plan says to switch it off.
+- A customer's printed bearing is rounded down to a hundredth of a degree.
+- `forbid 0 360` forbids every direction. Any other arc whose ends meet is a single direction.
+- Two antennas can't share a name, and nor can two customers. A site needs at least one antenna.
