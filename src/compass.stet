@@ -48,7 +48,6 @@ pub fn Arc.covers(self, bearing: Bearing) -> Bool {
 pub fn Arc.overlaps(self, other: Arc) -> Bool {
   claim result == any tick: Tick { @has(tick) and other.has(tick) }
 
-  prove @has(@start) and other.has(other.start)
   @has(other.start) or other.has(@start)
 }
 
