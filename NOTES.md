@@ -1,13 +1,5 @@
 # Notes
 
-## Open questions about the spec
-- **Is every customer the same load?** Taken as yes: a capacity is a number of customers.
-- **May two beams overlap each other?** Taken as yes, since only forbidden directions are ruled out.
-- **Must groups be consecutive even where that serves fewer?** Taken as yes. So a short-range and a
-  long-range antenna never share one village by distance, with their customers interleaved.
-- **Does a beam that only touches a forbidden direction overlap it?** Taken as yes, which is safer.
-- **What is a balanced load when capacities differ?** Taken as an even share of each capacity.
-
 ## Rules that must always hold
 1. Every served customer is inside their antenna's beam, and within its range.
 2. Every customer belongs to exactly one antenna, or is left out with a true reason.
@@ -18,6 +10,12 @@
 7. No other choice of consecutive groups serves more customers, unless the plan says that it may.
 
 ## Other rules
+- Every customer is the same load, so a capacity is a number of customers.
+- Two beams may overlap each other.
+- Groups are consecutive even where that serves fewer. So a short-range and a long-range antenna
+  never share one village by distance, with their customers interleaved.
+- A beam that only touches a forbidden direction overlaps it.
+- Loads are balanced as shares of each antenna's capacity.
 - A customer who is exactly on a beam's edge, or exactly at its range, is inside it.
 - Aims are whole hundredths of a degree, so a beam stays at least 0.01° from a forbidden direction.
 - A beam's edge is a whole-number direction within 1e-15 radians of its printed bearing, and exactly
