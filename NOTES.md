@@ -8,6 +8,11 @@
 5. An aim that is off by no more than its room for error still keeps rules 1 and 4.
 6. Customers on either side of due north are neighbors, like any others.
 7. No other choice of consecutive groups serves more customers, unless the plan says that it may.
+8. With up to eight antennas, no choice of consecutive groups beats the printed plan, by the order in
+   README.md's "How it chooses": the number served, then the sorted shares, then the sorted rooms.
+9. With up to eight antennas, reordering their lines never changes the number served, the sorted
+   shares or the sorted rooms.
+10. The same file always gets the same plan.
 
 ## Other rules
 - Every customer is the same load, so a capacity is a number of customers.

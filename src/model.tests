@@ -8,6 +8,28 @@ import ./sites { Antenna, Customer, Site }
 // What one antenna does in a plan. An antenna with no load has no room.
 pub data Duty { load: Int, room: Int }
 
+// What plans are compared by. It doesn't say which antenna has which share or room.
+pub data Merit { served: Int, shares: List<F64>, rooms: List<Int> }
+
+// The numbers in tests are small, so two shares are the same float just when they're equal.
+pub fn merit_of(site: Site, duties: [Duty]) -> Merit {
+  shares = List.filled_by(duties.size, i => F64(duties[i].load) / F64(site.antennas[i].capacity))
+  Merit {
+    served: duties.sum(duty => duty.load),
+    shares: shares.sorted_by(share => -share),
+    rooms: duties.filter(duty => duty.load > 0).map(duty => duty.room).sorted(),
+  }
+}
+
+pub fn Merit.beats(self, other: Merit) -> Bool {
+  if @served != other.served { return @served > other.served }
+  for i, share in @shares {
+    if share != other.shares[i] { return share < other.shares[i] }
+  }
+
+  @rooms > other.rooms
+}
+
 // A grid this small gives many ties, and many customers who are exactly on an edge.
 pub fn random_site(seed: u32, antennas: Int, customers: Int) -> Site {
   var rng = random.new(seed), site = Site { antennas: [], forbidden: [], customers: [] }
@@ -31,6 +53,29 @@ pub fn random_site(seed: u32, antennas: Int, customers: Int) -> Site {
 
   for index in 0..customers {
     position = Position { east: rng.below(9) - 4, north: rng.below(9) - 4 }
+    site.customers.push(Customer { name: "c{index}", position })
+  }
+
+  site
+}
+
+// These capacities often give equal shares, and the customers may be spread out or in villages.
+pub fn busy_site(seed: u32, antennas: Int, customers: Int) -> Site {
+  var rng = random.new(seed), site = random_site(seed, antennas, 0)
+  unit = 1 + customers / antennas / [1, 2, 4][rng.below(3)]
+  for edit antenna in site.antennas {
+    antenna.range = [30, 45, 99, 99][rng.below(4)]
+    antenna.capacity = unit * [1, 2, 2, 2][rng.below(4)]
+  }
+
+  villages = List.filled_by(1 + rng.below(8), _ => (rng.below(61) - 30, rng.below(61) - 30))
+  spread = [3, 15, 50][rng.below(3)]
+  for index in 0..customers {
+    (east, north) = villages[rng.below(villages.size)]
+    position = Position {
+      east: east + rng.below(2 * spread + 1) - spread,
+      north: north + rng.below(2 * spread + 1) - spread,
+    }
     site.customers.push(Customer { name: "c{index}", position })
   }
 

@@ -1,5 +1,7 @@
-import ./model { Duty, every_plan, random_site }
+import random
+import ./model { Duty, Merit, busy_site, every_plan, merit_of, random_site }
 import ./plans { Aim }
+import ./rings { Ring }
 import ./site_file
 
 fn plan_for(text: Str) -> Plan { make_plan(site_file.parse(text)).plan }
@@ -7,8 +9,6 @@ fn plan_for(text: Str) -> Plan { make_plan(site_file.parse(text)).plan }
 fn Plan.duties(self) -> List<Duty> {
   List.filled_by(@aims.size, i => Duty { load: @load(i), room: @aims[i]?.room else 0 })
 }
-
-fn total(duties: [Duty]) -> Int { duties.sum(duty => duty.load) }
 
 type AntennaCount = Int where 1 <= it <= 3
 
@@ -18,36 +18,72 @@ test "no choice of consecutive groups is better" (seed: u32, antennas: AntennaCo
 
 test "nor is any with four antennas" { expect_best(random_site(u32(each(0..60)), 4, 6)) }
 
+test "nor is any with up to eight" { expect_best(random_site(u32(each(0..6)), each(5..=8), 4)) }
+
 fn expect_best(site: Site) {
   ours = make_plan(site).plan.duties()
   plans = every_plan(site)
   expect plans.has(ours)
-  expect plans.all(other => total(other) <= total(ours))
-  for other in plans {
-    if total(other) == total(ours) { expect not is_better_balanced(site, other, ours) }
-    expect not has_more_room(other, ours)
+  merit = merit_of(site, ours)
+  for other in plans { expect not merit_of(site, other).beats(merit) }
+}
+
+fn merit_for(site: Site) -> Merit { merit_of(site, make_plan(site).plan.duties()) }
+
+type UpToEight = Int where 1 <= it <= 8
+
+test "reordering the antennas changes neither the number served, the shares nor the rooms" (
+  seed: u32,
+  antennas: UpToEight,
+) {
+  site = busy_site(seed, antennas, 50)
+  var rng = random.new(seed), reordered = copy site
+  rng.shuffle(edit reordered.antennas)
+  expect merit_for(reordered) == merit_for(site)
+}
+
+type UpToFive = Int where 1 <= it <= 5
+
+test "a plain search finds nothing better on a larger site" (seed: u32, antennas: UpToFive) {
+  site = busy_site(seed, antennas, 60 / (antennas + 1))
+  expect merit_for(site) == plain_best(site)
+}
+
+// Tries every cut of the ring. From each, it keeps the best duties for every set of antennas up to
+// every place, with no bounds and no shortcuts. It shares only the ring with the program.
+fn plain_best(site: Site) -> Merit {
+  ring = Ring.of(site)
+  idle = site.antennas.map(_ => Duty { load: 0, room: 0 })
+  var best = merit_of(site, idle)
+  for cut in 0..ring.lap() {
+    var kept = List.filled(1 << idle.size, List.filled(ring.lap() + 1, idle))
+    for set in 0..kept.size {
+      for start in 0..ring.lap() {
+        before = copy kept[set][start]
+        keep_better(site, edit kept[set][start + 1], before)
+        for index, antenna in site.antennas {
+          if (set >> index) % 2 == 1 { continue }
+          var duties = copy before
+          for last in start..ring.lap() {
+            aim = ring.best_aim(antenna.width, cut + start, cut + last) else break
+            if not antenna.reaches(ring.stop(cut + last).position) { continue }
+            duties[index] = Duty { load: duties[index].load + 1, room: aim.room }
+            if duties[index].load > antenna.capacity { break }
+            keep_better(site, edit kept[set + (1 << index)][last + 1], duties)
+          }
+        }
+      }
+
+      merit = merit_of(site, kept[set][ring.lap()])
+      if merit.beats(best) { best = merit }
+    }
   }
+
+  best
 }
 
-// Says whether `other` relieves some antenna, and only by loading ones that stay less busy.
-fn is_better_balanced(site: Site, other: [Duty], ours: [Duty]) -> Bool {
-  indexes = List.filled_by(ours.size, i => i)
-  indexes.any(
-    i => other[i].load < ours[i].load and indexes.all(j => {
-      other[j].load <= ours[j].load
-        or other[j].load * site.antennas[i].capacity < ours[i].load * site.antennas[j].capacity
-    })
-  )
-}
-
-// Says whether `other` has the same loads and gives some antenna more room, while any that it takes
-// room from still have more than that one had.
-fn has_more_room(other: [Duty], ours: [Duty]) -> Bool {
-  indexes = List.filled_by(ours.size, i => i)
-  indexes.all(i => other[i].load == ours[i].load) and indexes.any(i => {
-    other[i].room > ours[i].room
-      and indexes.all(j => other[j].room >= ours[j].room or other[j].room > ours[i].room)
-  })
+fn keep_better(site: Site, edit kept: List<Duty>, duties: [Duty]) {
+  if merit_of(site, duties).beats(merit_of(site, kept)) { kept = duties }
 }
 
 test "of two ways to pair customers, the one with more room is chosen" {
