@@ -1,0 +1,53 @@
+// Compares plans that serve equally many, without regard to which antenna does what.
+import ./compass { Angle, full_turn }
+import ./sites { Antenna, Positive }
+
+// The most antennas that a score can describe.
+pub const max_antennas = 8
+
+// Of two scores, the lower is the better. Each list has its largest first, and ends with a 0 for
+// each antenna that's off. Adding the same group to two scores never changes which is lower, which
+// is what lets a search keep only the best way to serve each stretch of the ring.
+pub type Score {
+  shares: [Int; max_antennas] = [0; max_antennas],     // As ranks.
+  tightness: [u16; max_antennas] = [0; max_antennas],  // A full turn, less the room for error.
+}
+
+Score is Ordered
+
+// The score of serving nobody, which no other is below.
+pub fn Score.idle() -> Score { Score {} }
+
+// Returns this score with one more antenna's group.
+pub fn Score.plus(self, share_rank: Int, room: Angle) -> Score {
+  tightness = u16(full_turn - room)
+  var sum = Score {}
+  sum.shares[0] = max(@shares[0], share_rank)
+  sum.tightness[0] = max(@tightness[0], tightness)
+  for i in 1..max_antennas {
+    sum.shares[i] = max(@shares[i], min(@shares[i - 1], share_rank))
+    sum.tightness[i] = max(@tightness[i], min(@tightness[i - 1], tightness))
+  }
+
+  sum
+}
+
+// A load, as a share of a capacity.
+pub data Share { load: Size, capacity: Positive }
+
+// Returns the largest load, up to `limit`, that's no more than this share of `capacity`.
+pub fn Share.of_capacity(self, capacity: Positive, limit: Size) -> Size {
+  claim result <= limit and result * @capacity <= @load * capacity
+  claim result == limit or (result + 1) * @capacity > @load * capacity
+
+  Size(min(i128(@load) * capacity / @capacity, limit))
+}
+
+// Returns a rank for each load of each antenna, up to `limit`. Ranks compare just as the shares do,
+// and more quickly. A share's rank is how many customers the antennas can hold without passing it.
+pub fn share_ranks(antennas: [Antenna], limit: Size) -> List<List<Int>> {
+  antennas.map(antenna => List.filled_by(min(antenna.capacity, limit) + 1, load => {
+    share = Share { load, capacity: antenna.capacity }
+    antennas.sum(other => share.of_capacity(other.capacity, limit))
+  }))
+}
