@@ -38,3 +38,5 @@ pub fn Choices.of(ring: Ring, antenna: Antenna, terms: Terms) -> Choices {
 pub fn Choices.load(self, start: Int, end: Int) -> Int {
   @in_range_before[end] - @in_range_before[start]
 }
+
+pub fn Choices.reaches(self, place: Int) -> Bool { @load(place, place + 1) == 1 }

@@ -1,5 +1,6 @@
 // Compares plans that serve equally many, without regard to which antenna does what.
 import ./compass { Angle, full_turn }
+import ./rings { Ring }
 import ./sites { Antenna, Positive }
 
 // The most antennas that a score can describe.
@@ -45,9 +46,24 @@ pub fn Share.of_capacity(self, capacity: Positive, limit: Size) -> Size {
 
 // Returns a rank for each load of each antenna, up to `limit`. Ranks compare just as the shares do,
 // and more quickly. A share's rank is how many customers the antennas can hold without passing it.
-pub fn share_ranks(antennas: [Antenna], limit: Size) -> List<List<Int>> {
+fn share_ranks(antennas: [Antenna], limit: Size) -> List<List<Int>> {
   antennas.map(antenna => List.filled_by(min(antenna.capacity, limit) + 1, load => {
     share = Share { load, capacity: antenna.capacity }
     antennas.sum(other => share.of_capacity(other.capacity, limit))
   }))
+}
+
+// Scores the groups of one ring.
+pub type Scorer { antennas: [Antenna], ring: read Ring, ranks: List<List<Int>> }
+
+pub fn Scorer.new(antennas: [Antenna], ring: Ring) -> Scorer {
+  require antennas.size <= max_antennas
+
+  Scorer { antennas, ring, ranks: share_ranks(antennas, ring.lap()) }
+}
+
+// Returns `score` with a group of `load` customers, of whom `first` and `last` are the outermost.
+pub fn Scorer.add(self, score: Score, antenna: Size, load: Int, first: Int, last: Int) -> Score {
+  aim = @ring.best_aim(@antennas[antenna].width, first, last) else panic("a beam covers a group")
+  score.plus(@ranks[antenna][load], aim.room)
 }

@@ -1,6 +1,9 @@
 // Finds the best groups along one stretch of the ring, by dynamic programming. A stage is a set of
 // antennas, and its row holds the most that they can serve before each place.
+part endings
+
 import ./choices { Choices }
+import ./scores { Score, Scorer }
 
 // The last antenna of a stage, going clockwise, and the stage that holds the others.
 data Move { antenna: Size, from: Size }

@@ -32,3 +32,38 @@ test "antennas in one chain keep their order" {
 }
 
 test "a stretch can pass due north" { expect sweeper([[0, 1]]).sweep(3, 9, 0)?.served() == 5 }
+
+// Sweeps one lap from due north, with the antennas in any order.
+fn best_runs(text: Str) -> List<Run> {
+  site = site_file.parse(text)
+  ring = Ring.of(site)
+  choices = site.antennas.map(antenna => {
+    Choices.of(ring, antenna, Terms { max_load: antenna.capacity, min_room: 0 })
+  })
+
+  any_order = Sweeper.new(choices, List.filled_by(choices.size, i => [Size(i)]))
+  sweep = any_order.sweep(0, ring.lap(), 0) else panic("nobody is needed")
+  any_order.best_ending(sweep, Scorer.new(site.antennas, ring)).runs()
+}
+
+test "the best ending has the most even shares" {
+  customers = List.filled_by(9, i => "customer c{i} {i} 100\n").join("")
+  runs = best_runs(
+    "antenna a width 90 range 999 capacity 10\nantenna b width 90 range 999 capacity 20\n{customers}"
+  )
+  expect runs.map(run => (run.antenna, run.end - run.start)).sorted() == [(0, 3), (1, 6)]
+}
+
+test "the best ending gives a spread-out group the wider beam" {
+  expect best_runs(
+    "antenna narrow width 30 range 9 capacity 4\nantenna wide width 90 range 9 capacity 4\n"
+      + "customer a 0 4\ncustomer b 2 4\ncustomer c 0 -5"
+  ) == [Run { antenna: 1, start: 0, end: 2 }, Run { antenna: 0, start: 2, end: 3 }]
+}
+
+test "the best ending can pass over customers, and leave an antenna off" {
+  expect best_runs(
+    "antenna a width 30 range 9 capacity 2\nantenna short width 30 range 1 capacity 2\n"
+      + "customer a 0 5\ncustomer b 5 0\ncustomer c 6 0\ncustomer d 0 -5"
+  ) == [Run { antenna: 0, start: 1, end: 3 }]
+}
