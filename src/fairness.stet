@@ -1,4 +1,5 @@
 // Improves a plan without losing a customer, always helping the antenna that's worst off first.
+// `balance` and `widen_room` settle ties by the antennas' order, so they can miss the best plan.
 import ./choices { Terms }
 import ./plans { Plan }
 import ./search { Search }
@@ -14,8 +15,23 @@ pub fn Draft.new(search: Search) -> Draft {
 // Slightly stricter terms for one antenna.
 type Step { antenna: Size, terms: Terms }
 
+// Replaces the plan with one that no other beats. Finding the busiest share first is quick, and it
+// leaves the full search far fewer groups to try.
+pub fn Draft.make_fairest(edit self, site: Site, search: Search) {
+  var terms = copy @terms
+  steps = @load_steps(site)
+  if steps.get(@take_steps(search, steps)) is some(stuck) {
+    // Some antenna has to be as busy as the one that got stuck, but it could be any of them.
+    apply(edit terms, steps[..steps.partition_point(step => relieves_busier(site, step, stuck))])
+  }
+
+  @plan = search.fairest_plan(@plan.served(), terms)
+}
+
 // Lowers the loads one customer at a time, from the largest share of a capacity down.
-pub fn Draft.balance(edit self, site: Site, search: Search) {
+pub fn Draft.balance(edit self, site: Site, search: Search) { @tighten(search, @load_steps(site)) }
+
+fn Draft.load_steps(self, site: Site) -> List<Step> {
   var steps = List<Step>()
   for antenna, terms in @terms {
     for max_load in reverse 0..terms.max_load {
@@ -24,7 +40,7 @@ pub fn Draft.balance(edit self, site: Site, search: Search) {
   }
 
   steps.sort_with((a, b) => relieves_busier(site, a, b))
-  @tighten(search, steps)
+  steps
 }
 
 // Compares the shares of their capacities that the two steps would take a customer from.

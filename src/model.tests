@@ -76,6 +76,7 @@ pub fn busy_site(seed: u32, antennas: Int, customers: Int) -> Site {
       east: east + rng.below(2 * spread + 1) - spread,
       north: north + rng.below(2 * spread + 1) - spread,
     }
+
     site.customers.push(Customer { name: "c{index}", position })
   }
 

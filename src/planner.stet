@@ -1,7 +1,9 @@
 // Makes the plan for a site. It serves as many customers as it can, then evens out the loads, and
-// then leaves as much room for error as those loads allow.
+// then leaves as much room for error as it can. With more antennas than a score can describe, those
+// last two are best effort.
 import ./fairness { Draft }
 import ./plans { Plan, is_safe, passes_check }
+import ./scores { max_antennas }
 import ./search { Search }
 import ./sites { Site }
 
@@ -12,8 +14,12 @@ pub fn make_plan(site: Site) -> Outcome {
 
   search = Search.new(site)
   var draft = Draft.new(search)
-  draft.balance(site, search)
-  draft.widen_room(site, search)
+  if site.antennas.size <= max_antennas {
+    draft.make_fairest(site, search)
+  } else {
+    draft.balance(site, search)
+    draft.widen_room(site, search)
+  }
 
   plan = draft.plan
   if not passes_check(site, plan) { panic("the search made a plan that breaks the rules") }

@@ -4,6 +4,7 @@ import ./choices { Choices, Terms }
 import ./orders { Orders }
 import ./plans { Aim, Plan }
 import ./rings { Ring }
+import ./scores { Score, Scorer }
 import ./sites { Site }
 import ./sweeps { Run, Sweeper }
 
@@ -35,7 +36,7 @@ pub fn Search.plan_serving(self, most: Int, terms: [Terms]) -> Plan? {
 // Returns the plan that serves the most on these terms, or none if that's fewer than `needed`. No
 // plan serves more than `ceiling`.
 fn Search.best_plan(self, terms: [Terms], needed: Int, ceiling: Int) -> Plan? {
-  choices = List.filled_by(terms.size, i => Choices.of(@ring, @site.antennas[i], terms[i]))
+  choices = @choices(terms)
   orders = Orders.of(@site.antennas, terms)
 
   // Moving a plan's cut changes which antenna is first, so if orders are missing, every cut counts.
@@ -46,8 +47,28 @@ fn Search.best_plan(self, terms: [Terms], needed: Int, ceiling: Int) -> Plan? {
   @plan_of(sweeper.runs(sweep))
 }
 
+// Returns the plan with the best score, among those that meet the terms and serve `most`.
+pub fn Search.fairest_plan(self, most: Int, terms: [Terms]) -> Plan {
+  choices = @choices(terms)
+  cuts = cuts_to_try(choices, @ring.lap())
+  sweeper = Sweeper.new(choices, Orders.of(@site.antennas, terms).chains)
+  scorer = Scorer.new(@site.antennas, @ring)
+  cut = fairest_cut(sweeper, scorer, @ring.lap(), cuts, most)
+  sweep = sweeper.sweep(cut, cut + @ring.lap(), most) else panic("this cut was swept before")
+  @plan_of(sweeper.best_ending(sweep, scorer).runs())
+}
+
+fn Search.choices(self, terms: [Terms]) -> List<Choices> {
+  List.filled_by(terms.size, i => Choices.of(@ring, @site.antennas[i], terms[i]))
+}
+
 // The places from `first` through `last`, each of which is a cut just before that place.
 type Cuts { first: Int, last: Int }
+
+fn Cuts.halves(self) -> [Cuts; 2] {
+  middle = (@first + @last) / 2
+  [Cuts { first: @first, last: middle }, Cuts { first: middle + 1, last: @last }]
+}
 
 fn all_cuts(lap: Int) -> Cuts { Cuts { first: 0, last: max(lap - 1, 0) } }
 
@@ -95,9 +116,44 @@ fn best_cut(sweeper: Sweeper, lap: Int, cuts: Cuts, needed: Int, ceiling: Int) -
 
     best = (try branches.pop(is_more_promising)).cuts
     if best.first == best.last { return best.first }
-    middle = (best.first + best.last) / 2
-    parts = [Cuts { ..best, last: middle }, Cuts { ..best, first: middle + 1 }]
+    parts = best.halves()
   }
+}
+
+// No lap from one of these cuts scores below `bound`. For a single cut, that's exact.
+type ScoredBranch { cuts: Cuts, bound: Score }
+
+fn may_be_fairer(a: ScoredBranch, b: ScoredBranch) -> Bool {
+  (a.bound, a.cuts.last - a.cuts.first, a.cuts.first)
+    < (b.bound, b.cuts.last - b.cuts.first, b.cuts.first)
+}
+
+// Searches by branch and bound for the best score, among the laps that serve `most`.
+fn fairest_cut(sweeper: Sweeper, scorer: Scorer, lap: Int, all: Cuts, most: Int) -> Int {
+  var branches = Heap<ScoredBranch>(), cuts = all
+  while cuts.first < cuts.last {
+    for part in cuts.halves() {
+      bound = score_bound(sweeper, scorer, lap, part, most) else continue
+      branches.push(ScoredBranch { cuts: part, bound }, may_be_fairer)
+    }
+
+    cuts = branches.pop(may_be_fairer)?.cuts else panic("some lap serves the most")
+  }
+
+  cuts.first
+}
+
+// Returns none if no lap from these cuts serves `most`. A sweep that serves more than its part of
+// such a lap could says nothing about that lap's score, so there are two sweeps to try.
+fn score_bound(sweeper: Sweeper, scorer: Scorer, lap: Int, cuts: Cuts, most: Int) -> Score? {
+  // This stretch contains all their laps.
+  outer = try sweeper.sweep(cuts.first, cuts.last + lap, most)
+  if outer.served() == most { return sweeper.best_ending(outer, scorer).score }
+
+  // All their laps contain this one. Trimming a plan to fit it can only lower the plan's score.
+  needed = most - (cuts.last - cuts.first)
+  inner = try sweeper.sweep(cuts.last, cuts.first + lap, needed)
+  if inner.served() == needed { sweeper.best_ending(inner, scorer).score } else { Score.idle() }
 }
 
 fn Search.plan_of(self, runs: [Run]) -> Plan {
