@@ -15,17 +15,29 @@ pub fn Draft.new(search: Search) -> Draft {
 // Slightly stricter terms for one antenna.
 type Step { antenna: Size, terms: Terms }
 
-// Replaces the plan with one that no other beats. Finding the busiest share first is quick, and it
-// leaves the full search far fewer groups to try.
+// Replaces the plan with one that no other beats.
 pub fn Draft.make_fairest(edit self, site: Site, search: Search) {
-  var terms = copy @terms
-  steps = @load_steps(site)
-  if steps.get(@take_steps(search, steps)) is some(stuck) {
-    // Some antenna has to be as busy as the one that got stuck, but it could be any of them.
-    apply(edit terms, steps[..steps.partition_point(step => relieves_busier(site, step, stuck))])
-  }
+  @tighten_until_tied(site, search)
+  @plan = search.fairest_plan(@plan.served(), @terms)
+}
 
-  @plan = search.fairest_plan(@plan.served(), terms)
+// Lowers the loads as `balance` does, but stops where it would have to choose which antenna stays
+// busy. So the best plans all meet the terms, which leave far fewer groups to compare.
+fn Draft.tighten_until_tied(edit self, site: Site, search: Search) {
+  var steps = @load_steps(site)
+  loop {
+    var terms = copy @terms
+    taken = @take_steps(search, steps)
+    stuck = steps.get(taken) else return
+
+    // The steps that tie with the stuck one only came before it by the antennas' order.
+    busier = steps.partition_point(step => relieves_busier(site, step, stuck))
+    apply(edit terms, steps[..busier])
+    @terms = terms
+    apply(edit terms, [stuck])
+    if busier < taken and search.plan_serving(@plan.served(), terms) is not none { return }
+    steps = steps[busier..].filter(step => step.antenna != stuck.antenna)
+  }
 }
 
 // Lowers the loads one customer at a time, from the largest share of a capacity down.
