@@ -15,29 +15,15 @@ pub fn Draft.new(search: Search) -> Draft {
 // Slightly stricter terms for one antenna.
 type Step { antenna: Size, terms: Terms }
 
-// Replaces the plan with one that no other beats.
+// Replaces the plan with one that no other beats. The steps leave far fewer groups to compare.
 pub fn Draft.make_fairest(edit self, site: Site, search: Search) {
-  @tighten_until_tied(site, search)
-  @plan = search.fairest_plan(@plan.served(), @terms)
-}
-
-// Lowers the loads as `balance` does, but stops where it would have to choose which antenna stays
-// busy. So the best plans all meet the terms, which leave far fewer groups to compare.
-fn Draft.tighten_until_tied(edit self, site: Site, search: Search) {
-  var steps = @load_steps(site)
-  loop {
-    var terms = copy @terms
-    taken = @take_steps(search, steps)
-    stuck = steps.get(taken) else return
-
-    // The steps that tie with the stuck one only came before it by the antennas' order.
-    busier = steps.partition_point(step => relieves_busier(site, step, stuck))
-    apply(edit terms, steps[..busier])
-    @terms = terms
-    apply(edit terms, [stuck])
-    if busier < taken and search.plan_serving(@plan.served(), terms) is not none { return }
-    steps = steps[busier..].filter(step => step.antenna != stuck.antenna)
+  loads_are_settled =
+    @tighten_until_tied(search, @load_steps(site), (a, b) => relieves_busier(site, a, b))
+  if loads_are_settled {
+    _ = @tighten_until_tied(search, @room_steps(site), widens_tighter)
   }
+
+  @plan = search.fairest_plan(@plan.served(), @terms)
 }
 
 // Lowers the loads one customer at a time, from the largest share of a capacity down.
@@ -63,6 +49,10 @@ fn relieves_busier(site: Site, a: Step, b: Step) -> Bool {
 
 // Raises the room for error a tick at a time, from the least up. It keeps the loads as they are.
 pub fn Draft.widen_room(edit self, site: Site, search: Search) {
+  @tighten(search, @room_steps(site))
+}
+
+fn Draft.room_steps(self, site: Site) -> List<Step> {
   var steps = List<Step>()
   for antenna, terms in @terms {
     if terms.max_load == 0 { continue }
@@ -72,8 +62,10 @@ pub fn Draft.widen_room(edit self, site: Site, search: Search) {
   }
 
   steps.sort_by_int(step => step.terms.min_room)
-  @tighten(search, steps)
+  steps
 }
+
+fn widens_tighter(a: Step, b: Step) -> Bool { a.terms.min_room < b.terms.min_room }
 
 // Takes the steps in order. When one would lose a customer, that antenna's terms are final, and the
 // others carry on without it.
@@ -82,6 +74,32 @@ fn Draft.tighten(edit self, search: Search, take steps: List<Step>) {
     taken = @take_steps(search, steps)
     stuck = steps.get(taken)?.antenna else return
     steps = steps[taken..].filter(step => step.antenna != stuck)
+  }
+}
+
+// Does the same, but stops and returns false where it would have to choose which antenna gets
+// stuck. So every one of the best plans still meets the terms.
+fn Draft.tighten_until_tied(
+  edit self,
+  search: Search,
+  take steps: List<Step>,
+  is_more_urgent: fn(Step, Step) -> Bool,
+) -> Bool {
+  loop {
+    var terms = copy @terms
+    taken = @take_steps(search, steps)
+    stuck = steps.get(taken) else return true
+
+    // Take back the steps that tie with the stuck one, and see if it's stuck without them too.
+    first_tied = steps.partition_point(step => is_more_urgent(step, stuck))
+    apply(edit terms, steps[..first_tied])
+    @terms = terms
+    apply(edit terms, [stuck])
+    if first_tied < taken and search.plan_serving(@plan.served(), terms) is not none {
+      return false
+    }
+
+    steps = steps[first_tied..].filter(step => step.antenna != stuck.antenna)
   }
 }
 
