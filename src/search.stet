@@ -6,7 +6,7 @@ import ./plans { Aim, Plan }
 import ./rings { Ring }
 import ./scores { Score, Scorer }
 import ./sites { Site }
-import ./sweeps { Run, Sweeper }
+import ./sweeps { Run, Sweep, Sweeper }
 
 pub type Search { site: read Site, ring: Ring }
 
@@ -70,6 +70,18 @@ fn Cuts.halves(self) -> [Cuts; 2] {
   [Cuts { first: @first, last: middle }, Cuts { first: middle + 1, last: @last }]
 }
 
+fn Cuts.spread(self) -> Int { @last - @first }
+
+// Sweeps a stretch that contains the laps from all these cuts. None of them serves more.
+fn Cuts.outer_sweep(self, sweeper: Sweeper, lap: Int, needed: Int) -> Sweep? {
+  sweeper.sweep(@first, @last + lap, needed)
+}
+
+// Sweeps the stretch that all their laps share. A lap has only `spread` more places to serve.
+fn Cuts.inner_sweep(self, sweeper: Sweeper, lap: Int, needed: Int) -> Sweep? {
+  sweeper.sweep(@last, @first + lap, needed - @spread())
+}
+
 fn all_cuts(lap: Int) -> Cuts { Cuts { first: 0, last: max(lap - 1, 0) } }
 
 // Returns a range of cuts such that every plan leaves one of them between its groups. Any place
@@ -83,9 +95,7 @@ fn cuts_to_try(choices: [Choices], lap: Int) -> Cuts {
       first = min(first, each.earliest_start[lap + last + 1] - lap)
     }
 
-    if first >= 0 and last - first < shortest.last - shortest.first {
-      shortest = Cuts { first, last }
-    }
+    if first >= 0 and last - first < shortest.spread() { shortest = Cuts { first, last } }
   }
 
   shortest
@@ -95,12 +105,10 @@ fn cuts_to_try(choices: [Choices], lap: Int) -> Cuts {
 type Branch { cuts: Cuts, bound: Int }
 
 fn is_more_promising(a: Branch, b: Branch) -> Bool {
-  (-a.bound, a.cuts.last - a.cuts.first, a.cuts.first)
-    < (-b.bound, b.cuts.last - b.cuts.first, b.cuts.first)
+  (-a.bound, a.cuts.spread(), a.cuts.first) < (-b.bound, b.cuts.spread(), b.cuts.first)
 }
 
-// Searches by branch and bound. One sweep from the first cut to a lap past the last contains all
-// their laps, so it bounds them all.
+// Searches by branch and bound for the lap that serves the most.
 fn best_cut(sweeper: Sweeper, lap: Int, cuts: Cuts, needed: Int, ceiling: Int) -> Int? {
   var branches = Heap<Branch>(), to_beat = needed - 1
 
@@ -109,9 +117,9 @@ fn best_cut(sweeper: Sweeper, lap: Int, cuts: Cuts, needed: Int, ceiling: Int) -
   loop {
     for part in parts {
       if part.first > part.last or to_beat >= ceiling { continue }
-      sweep = sweeper.sweep(part.first, part.last + lap, to_beat + 1) else continue
-      branches.push(Branch { cuts: part, bound: min(sweep.served(), ceiling) }, is_more_promising)
-      if part.first == part.last { to_beat = sweep.served() }
+      bound = served_bound(sweeper, lap, part, to_beat + 1) else continue
+      branches.push(Branch { cuts: part, bound: min(bound, ceiling) }, is_more_promising)
+      if part.first == part.last { to_beat = bound }
     }
 
     best = (try branches.pop(is_more_promising)).cuts
@@ -120,12 +128,20 @@ fn best_cut(sweeper: Sweeper, lap: Int, cuts: Cuts, needed: Int, ceiling: Int) -
   }
 }
 
+// Returns none if no lap from these cuts serves `needed`.
+fn served_bound(sweeper: Sweeper, lap: Int, cuts: Cuts, needed: Int) -> Int? {
+  outer = (try cuts.outer_sweep(sweeper, lap, needed)).served()
+
+  // The stretches differ by twice the spread, so past this the inner one can't rule anything out.
+  if outer - cuts.spread() >= needed { return outer }
+  min(outer, (try cuts.inner_sweep(sweeper, lap, needed)).served() + cuts.spread())
+}
+
 // No lap from one of these cuts scores below `bound`. For a single cut, that's exact.
 type ScoredBranch { cuts: Cuts, bound: Score }
 
 fn may_be_fairer(a: ScoredBranch, b: ScoredBranch) -> Bool {
-  (a.bound, a.cuts.last - a.cuts.first, a.cuts.first)
-    < (b.bound, b.cuts.last - b.cuts.first, b.cuts.first)
+  (a.bound, a.cuts.spread(), a.cuts.first) < (b.bound, b.cuts.spread(), b.cuts.first)
 }
 
 // Searches by branch and bound for the best score, among the laps that serve `most`.
@@ -146,14 +162,13 @@ fn fairest_cut(sweeper: Sweeper, scorer: Scorer, lap: Int, all: Cuts, most: Int)
 // Returns none if no lap from these cuts serves `most`. A sweep that serves more than its part of
 // such a lap could says nothing about that lap's score, so there are two sweeps to try.
 fn score_bound(sweeper: Sweeper, scorer: Scorer, lap: Int, cuts: Cuts, most: Int) -> Score? {
-  // This stretch contains all their laps.
-  outer = try sweeper.sweep(cuts.first, cuts.last + lap, most)
+  outer = try cuts.outer_sweep(sweeper, lap, most)
   if outer.served() == most { return sweeper.best_ending(outer, scorer).score }
 
-  // All their laps contain this one. Trimming a plan to fit it can only lower the plan's score.
-  needed = most - (cuts.last - cuts.first)
-  inner = try sweeper.sweep(cuts.last, cuts.first + lap, needed)
-  if inner.served() == needed { sweeper.best_ending(inner, scorer).score } else { Score.idle() }
+  // Trimming a plan to fit the inner stretch can only lower its score.
+  inner = try cuts.inner_sweep(sweeper, lap, most)
+  if inner.served() + cuts.spread() > most { return Score.idle() }
+  sweeper.best_ending(inner, scorer).score
 }
 
 fn Search.plan_of(self, runs: [Run]) -> Plan {
