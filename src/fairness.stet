@@ -6,10 +6,11 @@ import ./search { Search }
 import ./sites { Site }
 
 // A plan that serves the most, and the terms that it has been held to so far.
-pub type Draft { pub readonly plan: Plan, terms: List<Terms> }
+pub type Draft { pub readonly plan: Plan, cut: Int, terms: List<Terms> }
 
 pub fn Draft.new(search: Search) -> Draft {
-  Draft { plan: search.fullest_plan(), terms: search.loosest_terms() }
+  fullest = search.fullest_plan()
+  Draft { plan: fullest.plan, cut: fullest.cut, terms: search.loosest_terms() }
 }
 
 // Slightly stricter terms for one antenna.
@@ -103,8 +104,28 @@ fn Draft.tighten_until_tied(
   }
 }
 
-// Takes as many of the first steps as it can, by binary search, and returns how many that is.
+// Takes as many of the first steps as it can, and returns how many that is. Showing that no cut
+// allows a step is the slow part, so this gets all it can from one cut before it looks for another.
 fn Draft.take_steps(edit self, search: Search, steps: [Step]) -> Int {
+  var taken = @take_steps_at_cut(search, steps), too_many = steps.size + 1, stride = 1
+  while taken + 1 < too_many {
+    attempt = min(taken + stride, (taken + too_many) / 2)
+    var terms = copy @terms
+    apply(edit terms, steps[taken..attempt])
+    if search.plan_serving(@plan.served(), terms) is some(found) {
+      (@plan, @cut, @terms) = (found.plan, found.cut, terms)
+      taken = attempt + @take_steps_at_cut(search, steps[attempt..too_many - 1])
+      stride *= 2
+    } else {
+      (too_many, stride) = (attempt, 1)
+    }
+  }
+
+  taken
+}
+
+// Does the same without moving the cut, by binary search.
+fn Draft.take_steps_at_cut(edit self, search: Search, steps: [Step]) -> Int {
   var taken = 0, too_many = steps.size + 1, is_first_try = true
   loop {
     free = @count_met(steps[taken..too_many - 1])
@@ -117,7 +138,7 @@ fn Draft.take_steps(edit self, search: Search, steps: [Step]) -> Int {
     is_first_try = false
     var terms = copy @terms
     apply(edit terms, steps[taken..attempt])
-    if search.plan_serving(@plan.served(), terms) is some(plan) {
+    if search.plan_from(@cut, @plan.served(), terms) is some(plan) {
       (@plan, @terms, taken) = (plan, terms, attempt)
     } else {
       too_many = attempt

@@ -17,7 +17,10 @@ pub fn Search.loosest_terms(self) -> List<Terms> {
   @site.antennas.map(antenna => Terms { max_load: min(antenna.capacity, @ring.lap()), min_room: 0 })
 }
 
-pub fn Search.fullest_plan(self) -> Plan {
+// A plan, and the cut that its lap begins at.
+pub data Found { plan: Plan, cut: Int }
+
+pub fn Search.fullest_plan(self) -> Found {
   @best_plan(@loosest_terms(), 0, @ring.lap()) else panic("serving nobody is always possible")
 }
 
@@ -29,13 +32,19 @@ pub fn Search.is_certainly_most(self, served: Int) -> Bool {
 }
 
 // Returns a plan that meets stricter terms and still serves `most`, as the fullest plan does.
-pub fn Search.plan_serving(self, most: Int, terms: [Terms]) -> Plan? {
+pub fn Search.plan_serving(self, most: Int, terms: [Terms]) -> Found? {
   @best_plan(terms, most, most)
+}
+
+// Does the same for one cut alone, which takes just one sweep.
+pub fn Search.plan_from(self, cut: Int, most: Int, terms: [Terms]) -> Plan? {
+  sweeper = Sweeper.new(@choices(terms), Orders.of(@site.antennas, terms).chains)
+  @plan_of(sweeper.runs(try sweeper.sweep(cut, cut + @ring.lap(), most)))
 }
 
 // Returns the plan that serves the most on these terms, or none if that's fewer than `needed`. No
 // plan serves more than `ceiling`.
-fn Search.best_plan(self, terms: [Terms], needed: Int, ceiling: Int) -> Plan? {
+fn Search.best_plan(self, terms: [Terms], needed: Int, ceiling: Int) -> Found? {
   choices = @choices(terms)
   orders = Orders.of(@site.antennas, terms)
 
@@ -44,7 +53,7 @@ fn Search.best_plan(self, terms: [Terms], needed: Int, ceiling: Int) -> Plan? {
   sweeper = Sweeper.new(choices, orders.chains)
   cut = try best_cut(sweeper, @ring.lap(), cuts, needed, ceiling)
   sweep = sweeper.sweep(cut, cut + @ring.lap(), needed) else panic("this cut was swept before")
-  @plan_of(sweeper.runs(sweep))
+  Found { plan: @plan_of(sweeper.runs(sweep)), cut }
 }
 
 // Returns the plan with the best score, among those that meet the terms and serve `most`.
