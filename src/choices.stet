@@ -21,9 +21,10 @@ pub fn Choices.of(ring: Ring, antenna: Antenna, terms: Terms) -> Choices {
 
     // Any part of a run that meets the terms meets them too, so the start never moves back.
     while start <= last {
-      has_room =
-        ring.best_aim(antenna.width, start, last) is some(aim) and aim.room >= terms.min_room
-      if has_room and in_range - in_range_before[start] <= terms.max_load { break }
+      meets_terms = in_range - in_range_before[start] <= terms.max_load
+        and ring.best_aim(antenna.width, start, last) is some(aim)
+        and aim.room >= terms.min_room
+      if meets_terms { break }
       start += 1
     }
 

@@ -4,7 +4,7 @@ import ./choices { Choices, Terms }
 import ./orders { Orders }
 import ./plans { Aim, Plan }
 import ./rings { Ring }
-import ./scores { Score, Scorer }
+import ./scores { Score, Scorer, max_antennas }
 import ./sites { Site }
 import ./sweeps { Run, Sweep, Sweeper }
 
@@ -177,6 +177,10 @@ fn score_bound(sweeper: Sweeper, scorer: Scorer, lap: Int, cuts: Cuts, most: Int
   // Trimming a plan to fit the inner stretch can only lower its score.
   inner = try cuts.inner_sweep(sweeper, lap, most)
   if inner.served() + cuts.spread() > most { return Score.idle() }
+
+  // With so little slack, every lap has nearly the same loads, so a trimmed one would beat them
+  // all.
+  if sweeper.largest_load() - most < max_antennas { return Score.idle() }
   sweeper.best_ending(inner, scorer).score
 }
 
