@@ -27,8 +27,7 @@ pub fn Sweeper.best_ending(self, sweep: Sweep, scorer: Scorer) -> Frozen<Ending>
     var endings = unvisited.pop() else panic("every stage has its endings")
     leave_gaps(row, edit endings)
 
-    // An ending with nobody served before it is a whole plan, in which this stage's antennas are
-    // off.
+    // An ending with nobody served before it is a whole plan, with this stage's antennas off.
     if row.served[0] == 0 and endings[0] is some(whole) and improves_on(best, whole.score) {
       best = whole
     }

@@ -133,7 +133,7 @@ fn Draft.take_steps_at_cut(edit self, search: Search, steps: [Step]) -> Int {
     taken += free
     if taken + 1 == too_many { return taken }
 
-    // Once one antenna is stuck, the next often is too, and then one search is enough to show it.
+    // Once one antenna is stuck, the next often is too, and then one sweep is enough to show it.
     attempt = if is_first_try { taken + 1 } else { (taken + too_many) / 2 }
     is_first_try = false
     var terms = copy @terms

@@ -34,10 +34,10 @@ pub fn Score.plus(self, share_rank: Int, room: Angle) -> Score {
 }
 
 // A load, as a share of a capacity.
-pub data Share { load: Size, capacity: Positive }
+type Share { load: Size, capacity: Positive }
 
 // Returns the largest load, up to `limit`, that's no more than this share of `capacity`.
-pub fn Share.of_capacity(self, capacity: Positive, limit: Size) -> Size {
+fn Share.of_capacity(self, capacity: Positive, limit: Size) -> Size {
   claim result <= limit and result * @capacity <= @load * capacity
   claim result == limit or (result + 1) * @capacity > @load * capacity
 

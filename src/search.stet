@@ -137,7 +137,7 @@ fn best_cut(sweeper: Sweeper, lap: Int, cuts: Cuts, needed: Int, ceiling: Int) -
   }
 }
 
-// Returns none if no lap from these cuts serves `needed`.
+// Returns the most that a lap from these cuts might serve, or none if that's fewer than `needed`.
 fn served_bound(sweeper: Sweeper, lap: Int, cuts: Cuts, needed: Int) -> Int? {
   outer = (try cuts.outer_sweep(sweeper, lap, needed)).served()
 
@@ -168,8 +168,8 @@ fn fairest_cut(sweeper: Sweeper, scorer: Scorer, lap: Int, all: Cuts, most: Int)
   cuts.first
 }
 
-// Returns none if no lap from these cuts serves `most`. A sweep that serves more than its part of
-// such a lap could says nothing about that lap's score, so there are two sweeps to try.
+// Returns none if no lap from these cuts serves `most`. A stretch's best score is only a bound if
+// the stretch serves just as many as such a lap would there. Failing that, the idle score is one.
 fn score_bound(sweeper: Sweeper, scorer: Scorer, lap: Int, cuts: Cuts, most: Int) -> Score? {
   outer = try cuts.outer_sweep(sweeper, lap, most)
   if outer.served() == most { return sweeper.best_ending(outer, scorer).score }
@@ -178,8 +178,7 @@ fn score_bound(sweeper: Sweeper, scorer: Scorer, lap: Int, cuts: Cuts, most: Int
   inner = try cuts.inner_sweep(sweeper, lap, most)
   if inner.served() + cuts.spread() > most { return Score.idle() }
 
-  // With so little slack, every lap has nearly the same loads, so a trimmed one would beat them
-  // all.
+  // With so little slack, all laps have nearly the same loads, so this bound would rule out none.
   if sweeper.largest_load() - most < max_antennas { return Score.idle() }
   sweeper.best_ending(inner, scorer).score
 }
