@@ -48,16 +48,24 @@ mistake in the site, 2 for a wrong option or an unreadable file, and 3 if the ou
 
 ## How it chooses
 1. It serves as many customers as consecutive groups can.
-2. Then it evens out the loads, as shares of each capacity, relieving the busiest antenna first.
-3. Then it makes the room for error as large as those loads allow, the smallest first.
+2. Then it evens out the loads. List each antenna's load as a share of its capacity, largest first,
+   with 0 for one that's switched off. At the first difference between two plans, the smaller wins.
+3. Then it widens the room for error. List the aimed antennas' rooms, smallest first. At the first
+   difference, the larger wins.
 
-With up to eight antennas, the search is exhaustive. With more, it may try only some of their orders
-around the mast, and the plan says so if that could have cost a customer.
+Which antenna has which share or room doesn't count. Where plans are equal on all three it prints
+one of them, and always the same one for the same file.
 
-With 2,000 customers and up to eight antennas, most sites take about a second or less. The slowest
-have overlapping beams of different ranges over evenly spread customers: about 15 seconds for eight
-such antennas, or two minutes for four with 100,000 customers. Four identical antennas with a million
-customers took 10 seconds.
+With up to eight antennas, the plan is the best by that order, so reordering the antennas' lines
+never changes the number served, the sorted shares or the sorted rooms. With more than eight, balance
+and room are best effort, and can depend on the order of the lines. It may then also try only some of
+the antennas' orders around the mast, and the plan says so if that could have cost a customer.
+
+Six antennas and 600 customers usually take under a tenth of a second, and eight with 2,000 under a
+second. The slowest sites have wide, overlapping beams of different ranges over evenly spread
+customers. Those take about a second for six antennas and 600 customers, 20 to 30 seconds or more for
+eight and 2,000, and minutes for four and 100,000. Four identical antennas with a million customers
+took 6 to 15 seconds.
 
 ## What's proved, checked and tested
 **Checked on every run,** before anything is printed, by a check that's proved to imply these rules:
@@ -73,6 +81,8 @@ customers took 10 seconds.
 
 **Only tested:**
 - That groups are consecutive, also across due north, and that the three choices above are the best.
-  Small sites are compared with a model that tries every assignment and every aim.
+  Small sites with up to eight antennas are compared with a model that tries every assignment and
+  every aim, and larger ones with up to five are compared with a plain search.
+- That reordering up to eight antennas changes neither the number served, the shares nor the rooms.
 - That the search always passes the check, and that each reason for leaving someone out is true.
 - Reading the site, and printing the plan. A script checks large printed plans by trigonometry.
