@@ -1,6 +1,7 @@
 // What a plan is, the rules that make it safe, and the check that every plan has to pass.
 import ./compass { Angle, Arc, Bearing, Tick, direction, full_turn }
-import ./geometry { Position }
+import ./geometry { Position, edge }
+import ./groups { is_consecutive, passes_group_check }
 import ./sites { Antenna, Site, Width }
 
 // Where an antenna's middle points, and how far that may be off in either direction.
@@ -16,10 +17,15 @@ pub fn Plan.load(self, antenna: Size) -> Size { @served_by.count(server => serve
 pub fn Plan.served(self) -> Size { @served_by.count(server => server is not none) }
 
 pub fn beam(width: Width, middle: Int) -> Arc {
+  // These are the edges that are printed, and they enclose just what the rules call the beam.
+  claim every tick: Tick { result.has(tick) == is_in_beam(width, middle, tick) }
+
   Arc { start: direction(middle - width / 2), span: width }
 }
 
-// The rules, for every aim within the room for error.
+fn first_edge(width: Width, aim: Aim) -> Position { edge(beam(width, aim.bearing).start) }
+
+// The rules. Those about where a beam points hold for every aim within the room for error.
 pub spec fn is_safe(site: Site, plan: Plan) -> Bool {
   plan.aims.size == site.antennas.size
     and plan.served_by.size == site.customers.size
@@ -34,6 +40,7 @@ pub spec fn is_safe(site: Site, plan: Plan) -> Bool {
       plan.served_by.count(server => server == index) <= antenna.capacity
         and if plan.aims[index] is some(aim) {
           every arc in site.forbidden { always_avoids(antenna.width, aim, arc) }
+            and is_consecutive(site, plan.served_by, index, first_edge(antenna.width, aim))
         }
     }
 }
@@ -81,6 +88,8 @@ pub fn passes_check(site: Site, plan: Plan) -> Bool {
     if plan.load(index) > antenna.capacity { return false }
     aim = plan.aims[index] else continue
     if not site.forbidden.all(arc => avoids(antenna.width, aim, arc)) { return false }
+    start = first_edge(antenna.width, aim)
+    if not passes_group_check(site, plan.served_by, index, start) { return false }
   }
 
   true

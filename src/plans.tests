@@ -41,3 +41,46 @@ test "the check refuses a missing customer, and an antenna that's off or doesn't
   expect not passes(none, [0, none])
   expect not passes(centered, [0, 1])
 }
+
+// Two antennas with the same beam, from 90° before `middle` to 90° after. Only the second one
+// reaches past 20.
+fn passes_with_two(middle: Tick, positions: [Str], served_by: List<Size?>) -> Bool {
+  site = site_file.parse(
+    "antenna short width 180 range 20 capacity 9\nantenna long width 180 range 99 capacity 9\n"
+      + List.filled_by(positions.size, i => "customer c{i} {positions[i]}\n").join("")
+  )
+  aim = Aim { bearing: middle, room: 0 }
+  passes_check(site, Plan { aims: [aim, aim], served_by })
+}
+
+test "the check refuses a group that's split by another's customer, or skips one in range" {
+  // The middle customer is due east, due south, just before due north, on it, and just after it.
+  (middle, positions) = each(
+    (90_00, ["9 9", "9 0", "9 -9"]),
+    (180_00, ["9 -9", "0 -9", "-9 -9"]),
+    (0, ["-9 9", "-1 9", "9 9"]),
+    (0, ["-9 9", "0 9", "9 9"]),
+    (0, ["-9 9", "1 9", "9 9"]),
+  )
+  expect not passes_with_two(middle, positions, [0, 1, 0])
+  expect not passes_with_two(middle, positions, [0, none, 0])
+  expect passes_with_two(middle, positions, [0, 0, 1])
+  expect passes_with_two(middle, positions, [none, 0, 0])
+}
+
+test "a customer who is out of range only breaks a group if another antenna serves them" {
+  expect passes_with_two(0, ["-9 9", "0 21", "9 9"], [0, none, 0])
+  expect not passes_with_two(0, ["-9 9", "0 21", "9 9"], [0, 1, 0])
+  expect not passes_with_two(0, ["-9 9", "0 20", "9 9"], [0, none, 0])
+}
+
+test "a customer behind the beam, or at the mast, doesn't break a group across due north" {
+  expect passes_with_two(0, ["-9 9", each("0 -9", "0 0"), "9 9"], [0, none, 0])
+}
+
+test "in one direction, a group is consecutive by distance, and then as in the file" {
+  expect passes_with_two(0, ["0 1", "0 3", "0 2"], [0, 1, 0])
+  expect not passes_with_two(0, ["0 1", "0 3", "0 2"], [0, 0, 1])
+  expect passes_with_two(0, ["0 1", "0 1", "0 1"], [0, 0, 1])
+  expect not passes_with_two(0, ["0 1", "0 1", "0 1"], [0, 1, 0])
+}

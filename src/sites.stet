@@ -10,4 +10,9 @@ pub data Antenna { name: Text, width: Width, range: Positive, capacity: Positive
 pub data Customer { name: Text, position: Position }
 pub data Site { antennas: List<Antenna>, forbidden: List<Arc>, customers: List<Customer> }
 
-pub fn Antenna.reaches(self, position: Position) -> Bool { position.is_within(@range) }
+pub fn Antenna.reaches(self, position: Position) -> Bool {
+  claim result
+    == (position.east * position.east + position.north * position.north <= @range * @range)
+
+  position.is_within(@range)
+}
