@@ -26,6 +26,8 @@ pub fn clockwise(from: Tick, to: Tick) -> Tick {
 
 // Returns the first whole tick that isn't before this bearing. It may be a full turn.
 pub fn Bearing.ceiling(self) -> Angle {
+  claim @tick <= result <= @tick + 1 and (result == @tick) == @is_exact
+
   if @is_exact { @tick } else { @tick + 1 }
 }
 
@@ -40,6 +42,11 @@ pub fn Arc.has(self, tick: Tick) -> Bool {
 
 pub fn Arc.covers(self, bearing: Bearing) -> Bool {
   claim if result { @has(bearing.tick) and @has(direction(bearing.ceiling())) }
+
+  // Those two are enough, unless the bearing is in the last tick that the arc leaves out.
+  claim if @span != full_turn - 1 and @has(bearing.tick) and @has(direction(bearing.ceiling())) {
+    result
+  }
 
   turn = clockwise(@start, bearing.tick)
   if bearing.is_exact { turn <= @span } else { turn < @span }

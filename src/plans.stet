@@ -72,7 +72,7 @@ pub spec fn is_in_beam(width: Int, middle: Int, tick: Int) -> Bool {
 }
 
 pub fn passes_check(site: Site, plan: Plan) -> Bool {
-  claim if result { is_safe(site, plan) }
+  claim result == is_safe(site, plan)
 
   if plan.aims.size != site.antennas.size { return false }
   if plan.served_by.size != site.customers.size { return false }
@@ -96,7 +96,7 @@ pub fn passes_check(site: Site, plan: Plan) -> Bool {
 }
 
 fn serves(antenna: Antenna, aim: Aim, position: Position) -> Bool {
-  claim if result { always_serves(antenna, aim, position) }
+  claim result == always_serves(antenna, aim, position)
 
   antenna.reaches(position)
     and position.bearing() is some(bearing)
@@ -105,7 +105,17 @@ fn serves(antenna: Antenna, aim: Aim, position: Position) -> Bool {
 
 // What's covered whatever the error is the beam with the room taken off each side.
 fn covers(width: Width, aim: Aim, bearing: Bearing) -> Bool {
-  claim if result { always_covers(width, aim, bearing) }
+  claim result == always_covers(width, aim, bearing)
+
+  // The worst errors are those that turn the beam's back toward the customer.
+  prove if always_covers(width, aim, bearing) {
+    is_in_beam(width, nearest_middle(aim, bearing.tick + full_turn / 2), bearing.tick)
+      and is_in_beam(
+        width,
+        nearest_middle(aim, bearing.ceiling() + full_turn / 2),
+        bearing.ceiling(),
+      )
+  }
 
   span = Angle.of(width - 2 * aim.room) else return false
   Arc { start: direction(aim.bearing - span / 2), span }.covers(bearing)
@@ -113,8 +123,28 @@ fn covers(width: Width, aim: Aim, bearing: Bearing) -> Bool {
 
 // What some error could sweep is the beam with the room added to each side.
 fn avoids(width: Width, aim: Aim, forbidden: Arc) -> Bool {
-  claim if result { always_avoids(width, aim, forbidden) }
+  claim result == always_avoids(width, aim, forbidden)
+
+  // The worst errors are those that turn the beam toward either end of the arc.
+  prove if always_avoids(width, aim, forbidden) {
+    not is_in_beam(width, nearest_middle(aim, forbidden.start), forbidden.start)
+      and not is_in_beam(width, nearest_middle(aim, forbidden.end()), forbidden.end())
+      and is_in_beam(width, aim.bearing, aim.bearing)
+      and not forbidden.has(aim.bearing)
+  }
 
   span = Angle.of(width + 2 * aim.room) else return false
   not Arc { start: direction(aim.bearing - span / 2), span }.overlaps(forbidden)
+}
+
+// Returns the middle that's nearest to `tick`, among those within the room for error.
+spec fn nearest_middle(aim: Aim, tick: Int) -> Int {
+  claim aim.bearing - aim.room <= result <= aim.bearing + aim.room
+
+  turn = (tick - aim.bearing).floor_mod(full_turn)
+  if 2 * turn <= full_turn {
+    aim.bearing + min(turn, aim.room)
+  } else {
+    aim.bearing - min(full_turn - turn, aim.room)
+  }
 }
