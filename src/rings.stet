@@ -1,7 +1,7 @@
 // The customers in clockwise order, and the beams that can cover a run of them.
 import ./compass { Angle, Arc, Bearing, clockwise, direction, full_turn }
 import ./geometry { Position, is_before }
-import ./plans { Aim }
+import ./plans { Aim, always_avoids, is_in_beam }
 import ./sites { Antenna, Site, Width }
 
 // A customer, as seen from the mast.
@@ -13,12 +13,37 @@ pub data Stop {
   clear_ahead: Angle,   // The same, clockwise.
 }
 
+// Says whether the stop's two clear turns are right for these forbidden arcs.
+pub spec fn Stop.is_measured(self, forbidden: [Arc]) -> Bool {
+  tick = @bearing.tick
+  if forbidden.any(arc => arc.has(tick)) { return @clear_behind == 0 and @clear_ahead == 0 }
+  (every arc in forbidden {
+    @clear_behind <= clockwise(arc.end(), tick) and @clear_ahead <= clockwise(tick, arc.start)
+  })
+    and (@clear_behind == full_turn
+      or any arc in forbidden { @clear_behind == clockwise(arc.end(), tick) })
+    and (@clear_ahead == full_turn
+      or any arc in forbidden { @clear_ahead == clockwise(tick, arc.start) })
+}
+
 // Returns none for a customer at the mast itself.
 pub fn stop_for(site: Site, customer: Size) -> Stop? {
+  claim (result is none) == site.customers[customer].position.is_at_mast()
+  claim if result is some(stop) {
+    stop.customer == customer
+      and stop.position == site.customers[customer].position
+      and stop.position.bearing() == stop.bearing
+      and stop.is_measured(site.forbidden)
+  }
+
   position = site.customers[customer].position
   bearing = try position.bearing()
   var stop = Stop { customer, position, bearing, clear_behind: full_turn, clear_ahead: full_turn }
-  for arc in site.forbidden {
+  for index, arc in site.forbidden {
+    invariant stop.customer == customer and stop.position == position and stop.bearing == bearing
+    invariant every earlier in site.forbidden[..index] { not earlier.has(bearing.tick) }
+    invariant stop.is_measured(site.forbidden[..index])
+
     if arc.has(bearing.tick) { return Stop { ..stop, clear_behind: 0, clear_ahead: 0 } }
     stop.clear_behind = min(stop.clear_behind, clockwise(arc.end(), bearing.tick))
     stop.clear_ahead = min(stop.clear_ahead, clockwise(bearing.tick, arc.start))
@@ -39,6 +64,51 @@ fn Stop.best_aim(self, width: Width, span: Int) -> Aim? {
     bearing: direction(@bearing.tick - (least + most) / 2 + width / 2),
     room: (most - least) / 2,
   }
+}
+
+// Says whether the beam holds all of `covered` and nothing forbidden, whatever its error.
+spec fn is_good_aim(forbidden: [Arc], width: Width, covered: Arc, aim: Aim) -> Bool {
+  (every middle in aim.bearing - aim.room..=aim.bearing + aim.room {
+    (covered.start - middle + width / 2).floor_mod(full_turn) + covered.span <= width
+  }) and every arc in forbidden { always_avoids(width, aim, arc) }
+}
+
+// The aim that's chosen for a group covers it, and is clear.
+pub proof fn best_aim_is_good(forbidden: [Arc], stop: Stop, width: Width, span: Angle) {
+  require stop.is_measured(forbidden)
+  claim if stop.best_aim(width, span) is some(best) {
+    is_good_aim(forbidden, width, Arc { start: stop.bearing.tick, span }, best)
+  }
+}
+
+// If any aim covers a group and is clear, one is chosen, and it has at least as much room.
+pub proof fn no_aim_has_more_room(
+  forbidden: [Arc],
+  stop: Stop,
+  width: Width,
+  span: Angle,
+  other: Aim,
+) {
+  require stop.is_measured(forbidden)
+  require is_good_aim(forbidden, width, Arc { start: stop.bearing.tick, span }, other)
+  claim stop.best_aim(width, span) is some(best) and best.room >= other.room
+
+  behind = (stop.bearing.tick - other.bearing + width / 2).floor_mod(full_turn)
+  prove behind + span <= width
+
+  // Turning by the whole room never takes an edge past the group, so it can't come round again.
+  back = min(other.room, width - span - behind + 1)
+  ahead = min(other.room, behind + 1)
+  prove (stop.bearing.tick - (other.bearing - back) + width / 2).floor_mod(full_turn) + span
+    <= width
+  prove (stop.bearing.tick - (other.bearing + ahead) + width / 2).floor_mod(full_turn) + span
+    <= width
+  prove behind + other.room + span <= width and behind - other.room >= 0
+  prove every arc in forbidden { not arc.has(stop.bearing.tick) }
+  prove every arc in forbidden { not is_in_beam(width, other.bearing - other.room, arc.end()) }
+  prove every arc in forbidden { not is_in_beam(width, other.bearing + other.room, arc.start) }
+  prove behind + other.room < stop.clear_behind
+  prove width - behind + other.room < stop.clear_ahead
 }
 
 // Says whether the antenna could serve this customer if it had no others.
