@@ -23,6 +23,7 @@
 - Loads are balanced as shares of each antenna's capacity.
 - A customer who is exactly on a beam's edge, or exactly at its range, is inside it.
 - Aims are whole hundredths of a degree, so a beam stays at least 0.01° from a forbidden direction.
+  A customer who is nearer to one than that is left out, and the plan gives that as the reason.
 - A beam's edge is a whole-number direction within 1e-15 radians of its printed bearing, and exactly
   on it at multiples of 45°.
 - Customers in the very same direction are ordered nearest first, and then as in the file. A group

@@ -52,6 +52,11 @@ pub fn Arc.covers(self, bearing: Bearing) -> Bool {
   if bearing.is_exact { turn <= @span } else { turn < @span }
 }
 
+// Says whether a bearing is less than a tick from this arc, or inside it.
+pub fn Arc.is_near(self, bearing: Bearing) -> Bool {
+  @has(bearing.tick) or @has(direction(bearing.ceiling()))
+}
+
 pub fn Arc.overlaps(self, other: Arc) -> Bool {
   claim result == any tick: Tick { @has(tick) and other.has(tick) }
 

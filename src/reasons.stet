@@ -1,4 +1,4 @@
-// Says why a customer was left out. The first four reasons hold for any plan, and the rest describe
+// Says why a customer was left out. The first five reasons hold for any plan, and the rest describe
 // the one that was made. A case's number is an antenna's.
 import ./compass { Bearing }
 import ./plans { Plan, beam }
@@ -9,6 +9,7 @@ pub type Reason =
   | at_mast
   | out_of_range
   | forbidden
+  | beside_forbidden
   | gap_too_narrow
   | cut_off_from(Size)
   | full(Size)
@@ -38,6 +39,7 @@ fn reason_for(site: Site, plan: Plan, loads: [Size], customer: Size) -> Reason {
   stop = stop_for(site, customer) else return :at_mast
   if not site.antennas.any(antenna => antenna.reaches(stop.position)) { return :out_of_range }
   if site.forbidden.any(arc => arc.covers(stop.bearing)) { return :forbidden }
+  if site.forbidden.any(arc => arc.is_near(stop.bearing)) { return :beside_forbidden }
   if not site.antennas.any(antenna => stop.suits(antenna)) { return :gap_too_narrow }
 
   facing = antennas_facing(site, plan, stop.bearing)

@@ -20,6 +20,20 @@ test "a customer can lose out to others" {
   ) == [:full(0), :outside_beams]
 }
 
+// These are about 0.006° to either side of due east, and 0.011° to either side of due west.
+test "a customer who is a hair from a forbidden direction isn't blamed on a narrow gap" {
+  site = site_file.parse(
+    "antenna a width 30 range 20000 capacity 9\nantenna b width 30 range 20000 capacity 9\n"
+      + "forbid 90\nforbid 270\n"
+      + "customer a 10000 1\ncustomer b 10000 -1\ncustomer c -10000 2\ncustomer d -10000 -2"
+  )
+  expect_true_reasons(site)
+  expect left_out(site, make_plan(site).plan) == [
+    LeftOut { customer: 0, reason: :beside_forbidden },
+    LeftOut { customer: 1, reason: :beside_forbidden },
+  ]
+}
+
 type AntennaCount = Int where 1 <= it <= 4
 
 test "every reason is true" (seed: u32, antennas: AntennaCount) {
@@ -43,8 +57,10 @@ fn expect_true_reasons(site: Site) {
       :at_mast => squared(position) == 0
       :out_of_range => reaching.is_empty()
       :forbidden => site.forbidden.any(arc => turn_from(arc.start, angle) <= F64(arc.span))
-      :gap_too_narrow =>
-        reaching.all(i => room_for(site, site.antennas[i].width, angle, angle) is none)
+      :beside_forbidden => 0.0 < turn_to_forbidden(site, angle) < 1.0
+      :gap_too_narrow => reaching.all(
+        i => room_for(site, site.antennas[i].width, angle, angle) is none
+      ) and reaching.all(i => gap_around(site, angle) < F64(site.antennas[i].width) + 1.5)
       :cut_off_from(i) => able.has(i) and is_cut_off(site, plan, i, entry.customer)
       :full(i) => able.has(i) and able.all(j => plan.load(j) == site.antennas[j].capacity)
       :beyond(i) => facing.has(i) and able.is_empty()
@@ -56,6 +72,27 @@ fn expect_true_reasons(site: Site) {
 fn turn_from(start: Int, angle: F64) -> F64 {
   turn = angle - F64(start.floor_mod(360_00))
   if turn < 0.0 { turn + 36_000.0 } else { turn }
+}
+
+// Returns the turn between the forbidden directions on either side of `angle`.
+fn gap_around(site: Site, angle: F64) -> F64 {
+  (behind, ahead) = turns_to_forbidden(site, angle)
+  behind + ahead
+}
+
+fn turn_to_forbidden(site: Site, angle: F64) -> F64 {
+  (behind, ahead) = turns_to_forbidden(site, angle)
+  min(behind, ahead)
+}
+
+fn turns_to_forbidden(site: Site, angle: F64) -> (F64, F64) {
+  var behind = F64.infinity(), ahead = F64.infinity()
+  for arc in site.forbidden {
+    behind = min(behind, turn_from(arc.start + arc.span, angle))
+    ahead = min(ahead, 36_000.0 - turn_from(arc.start, angle))
+  }
+
+  (behind, ahead)
 }
 
 // Returns how far `angle` is from the beam's first edge, or none if it's outside the beam.

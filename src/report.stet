@@ -62,6 +62,7 @@ fn describe_reason(site: Site, reason: Reason) -> Text {
     :at_mast => "at the mast itself, in no direction"
     :out_of_range => "out of every antenna's range"
     :forbidden => "in a forbidden direction"
+    :beside_forbidden => "less than 0.01° from a forbidden direction"
     :gap_too_narrow => "no antenna in range fits between the forbidden directions on either side"
     :cut_off_from(i) =>
       "in the beam of {site.antennas[i].name}, but cut off from its group by another"

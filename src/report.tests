@@ -31,3 +31,11 @@ test "explains one who could only be served by interleaving two groups" {
       + "customer near3 10 10"
   ) == "  near3: in the beam of short, but cut off from its group by another\n"
 }
+
+test "explains one who is too near a forbidden direction for any beam's edge to pass between" {
+  expect left_out_lines(
+    "antenna a width 30 range 20000 capacity 2\nforbid 0\ncustomer w -1 10000\ncustomer e 1 10000"
+  )
+    == "  w: less than 0.01° from a forbidden direction\n"
+      + "  e: less than 0.01° from a forbidden direction\n"
+}
