@@ -43,10 +43,9 @@ pub fn Arc.has(self, tick: Tick) -> Bool {
 pub fn Arc.covers(self, bearing: Bearing) -> Bool {
   claim if result { @has(bearing.tick) and @has(direction(bearing.ceiling())) }
 
-  // Those two are enough, unless the bearing is in the last tick that the arc leaves out.
-  claim if @span != full_turn - 1 and @has(bearing.tick) and @has(direction(bearing.ceiling())) {
-    result
-  }
+  // A bearing that's a hair past the arc's last tick is outside it.
+  claim result
+    == (@has(bearing.tick) and (bearing.is_exact or bearing.tick != @end() or @span == full_turn))
 
   turn = clockwise(@start, bearing.tick)
   if bearing.is_exact { turn <= @span } else { turn < @span }
@@ -54,6 +53,9 @@ pub fn Arc.covers(self, bearing: Bearing) -> Bool {
 
 // Says whether a bearing is less than a tick from this arc, or inside it.
 pub fn Arc.is_near(self, bearing: Bearing) -> Bool {
+  claim result
+    == (@has(bearing.tick) or (not bearing.is_exact and direction(bearing.tick + 1) == @start))
+
   @has(bearing.tick) or @has(direction(bearing.ceiling()))
 }
 

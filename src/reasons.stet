@@ -1,8 +1,9 @@
 // Says why a customer was left out. The first five reasons hold for any plan, and the rest describe
 // the one that was made. A case's number is an antenna's.
-import ./compass { Bearing }
-import ./plans { Plan, beam }
-import ./rings { stop_for }
+import ./compass { Bearing, Tick, direction }
+import ./geometry { Position }
+import ./plans { Aim, Plan, always_covers, beam }
+import ./rings { cannot_cover, stop_for, unsuited_means_uncoverable }
 import ./sites { Site }
 
 pub type Reason =
@@ -18,11 +19,56 @@ pub type Reason =
 
 pub data LeftOut { customer: Size, reason: Reason }
 
+// What each reason says. For `cut_off_from`, that another group is in the way is only tested.
+spec fn is_true(reason: Reason, site: Site, plan: Plan, position: Position) -> Bool {
+  bearing = position.bearing() else return reason is :at_mast
+  match reason {
+    :at_mast => false
+    :out_of_range => every antenna in site.antennas { not antenna.reaches(position) }
+    :forbidden => any arc in site.forbidden { arc.covers(bearing) }
+    :beside_forbidden => (any arc in site.forbidden { arc.is_near(bearing) })
+      and every arc in site.forbidden { not arc.covers(bearing) }
+    :gap_too_narrow => (every arc in site.forbidden { not arc.is_near(bearing) })
+      and (any antenna in site.antennas { antenna.reaches(position) })
+      and every antenna in site.antennas {
+        if antenna.reaches(position) { cannot_cover(site.forbidden, antenna.width, bearing) }
+      }
+    :cut_off_from(i) => faces(site, plan, i, bearing)
+      and site.antennas[i].reaches(position)
+      and has_space(site, plan, i)
+    :full(i) => faces(site, plan, i, bearing)
+      and site.antennas[i].reaches(position)
+      and every j in 0..site.antennas.size {
+        if faces(site, plan, j, bearing) and site.antennas[j].reaches(position) {
+          not has_space(site, plan, j)
+        }
+      }
+    :beyond(i) => faces(site, plan, i, bearing) and every j in 0..site.antennas.size {
+      if faces(site, plan, j, bearing) { not site.antennas[j].reaches(position) }
+    }
+    :outside_beams => every j in 0..site.antennas.size { not faces(site, plan, j, bearing) }
+  }
+}
+
+spec fn faces(site: Site, plan: Plan, antenna: Int, bearing: Bearing) -> Bool {
+  0 <= antenna < site.antennas.size
+    and plan.aims.get(antenna) is some(some(aim))
+    and always_covers(site.antennas[antenna].width, Aim { ..aim, room: 0 }, bearing)
+}
+
+spec fn has_space(site: Site, plan: Plan, antenna: Int) -> Bool {
+  plan.served_by.count(server => server == antenna) < site.antennas[antenna].capacity
+}
+
 pub fn left_out(site: Site, plan: Plan) -> List<LeftOut> {
   // The list has everyone who has no antenna, and nobody else.
   claim every entry in result { plan.served_by[entry.customer] is none }
   claim every i in 1..result.size { result[i - 1].customer < result[i].customer }
   claim result.size == plan.served_by.count(server => server is none)
+
+  claim every entry in result {
+    is_true(entry.reason, site, plan, site.customers[entry.customer].position)
+  }
 
   loads = List.filled_by(site.antennas.size, antenna => plan.load(antenna))
   var entries = List<LeftOut>()
@@ -36,10 +82,22 @@ pub fn left_out(site: Site, plan: Plan) -> List<LeftOut> {
 }
 
 fn reason_for(site: Site, plan: Plan, loads: [Size], customer: Size) -> Reason {
+  proved require loads.size == site.antennas.size
+  proved require every i, load in loads { load == plan.served_by.count(server => server == i) }
+  claim is_true(result, site, plan, site.customers[customer].position)
+
   stop = stop_for(site, customer) else return :at_mast
   if not site.antennas.any(antenna => antenna.reaches(stop.position)) { return :out_of_range }
   if site.forbidden.any(arc => arc.covers(stop.bearing)) { return :forbidden }
   if site.forbidden.any(arc => arc.is_near(stop.bearing)) { return :beside_forbidden }
+  prove every antenna in site.antennas {
+    if antenna.reaches(stop.position) and not stop.suits(antenna) {
+      cannot_cover(site.forbidden, antenna.width, stop.bearing)
+    }
+  } by {
+    unsuited_means_uncoverable(site.forbidden, stop, antenna)
+  }
+
   if not site.antennas.any(antenna => stop.suits(antenna)) { return :gap_too_narrow }
 
   facing = antennas_facing(site, plan, stop.bearing)
@@ -55,6 +113,11 @@ fn reason_for(site: Site, plan: Plan, loads: [Size], customer: Size) -> Reason {
 }
 
 fn antennas_facing(site: Site, plan: Plan, bearing: Bearing) -> List<Size> {
+  claim every i in result { faces(site, plan, i, bearing) }
+  claim every i in 0..site.antennas.size {
+    if faces(site, plan, i, bearing) { result.has(i) }
+  }
+
   var facing = List<Size>()
   for index, antenna in site.antennas {
     aim = plan.aims[index] else continue

@@ -1,7 +1,7 @@
 // The customers in clockwise order, and the beams that can cover a run of them.
 import ./compass { Angle, Arc, Bearing, clockwise, direction, full_turn }
 import ./geometry { Position, is_before }
-import ./plans { Aim, always_avoids, is_in_beam }
+import ./plans { Aim, always_avoids, always_covers, is_in_beam }
 import ./sites { Antenna, Site, Width }
 
 // A customer, as seen from the mast.
@@ -109,6 +109,34 @@ pub proof fn no_aim_has_more_room(
   prove every arc in forbidden { not is_in_beam(width, other.bearing + other.room, arc.start) }
   prove behind + other.room < stop.clear_behind
   prove width - behind + other.room < stop.clear_ahead
+}
+
+// Says whether every beam of this width that holds the bearing also touches something forbidden.
+pub spec fn cannot_cover(forbidden: [Arc], width: Width, bearing: Bearing) -> Bool {
+  every aim: Aim {
+    not (always_covers(width, aim, bearing)
+      and every arc in forbidden { always_avoids(width, aim, arc) })
+  }
+}
+
+pub proof fn unsuited_means_uncoverable(forbidden: [Arc], stop: Stop, antenna: Antenna) {
+  require stop.is_measured(forbidden), antenna.reaches(stop.position)
+  claim if not stop.suits(antenna) { cannot_cover(forbidden, antenna.width, stop.bearing) }
+
+  prove every aim: Aim {
+    if always_covers(antenna.width, aim, stop.bearing)
+        and every arc in forbidden { always_avoids(antenna.width, aim, arc) } {
+      stop.suits(antenna)
+    }
+  } by {
+    no_aim_has_more_room(
+      forbidden,
+      stop,
+      antenna.width,
+      stop.bearing.ceiling() - stop.bearing.tick,
+      aim,
+    )
+  }
 }
 
 // Says whether the antenna could serve this customer if it had no others.
