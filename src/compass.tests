@@ -21,3 +21,11 @@ test "arcs that only touch overlap" {
 
 expect in_degrees(5) == "0.05°"
 expect in_degrees(359_90) == "359.90°"
+
+test "every angle reads back from its text" {
+  for angle in 0..=full_turn {
+    text = in_degrees(angle)
+    (degrees, some(hundredths)) = text.trim_suffix("°").cut('.') else panic("{text} has no point")
+    expect hundredths.size == 2 and "{degrees}{hundredths}".to_int() == angle
+  }
+}

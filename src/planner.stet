@@ -9,7 +9,8 @@ import ./sites { Site }
 
 pub data Outcome { plan: Plan, is_certainly_fullest: Bool }
 
-pub fn make_plan(site: Site) -> Outcome {
+// With no clock, random numbers or other port, the same site always gets the same plan.
+pub fn make_plan(site: Site) -> Outcome uses nothing {
   claim is_safe(site, result.plan)
 
   search = Search.new(site)

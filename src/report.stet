@@ -1,11 +1,13 @@
 // Writes a plan for people to read.
-import ./compass { Arc, clockwise, in_degrees }
+import ./compass { Arc, Tick, clockwise, in_degrees }
 import ./planner { Outcome }
-import ./plans { Aim, Plan, beam }
+import ./plans { Aim, Plan, beam, is_safe }
 import ./reasons { Reason, left_out }
 import ./sites { Site }
 
-pub fn describe(site: Site, outcome: Outcome) -> Text {
+pub fn describe(site: Site, outcome: Outcome) -> Text uses nothing {
+  proved require is_safe(site, outcome.plan)
+
   plan = outcome.plan
   customers = if site.customers.size == 1 { "customer" } else { "customers" }
   var text = "Serving {plan.served()} of {site.customers.size} {customers}.\n"
@@ -42,19 +44,39 @@ fn describe_beam(site: Site, plan: Plan, index: Size, aim: Aim) -> Text {
     + describe_group(site, plan, index, arc)
 }
 
-// Lists an antenna's customers clockwise across its beam.
 fn describe_group(site: Site, plan: Plan, antenna: Size, arc: Arc) -> Text {
-  var lines = List<(Int, Text)>()
-  for index, customer in site.customers {
-    if plan.served_by[index] != antenna { continue }
-    bearing = customer.position.bearing() else panic("a served customer has a bearing")
-    lines.push(
-      (clockwise(arc.start, bearing.tick), "  {customer.name} at {in_degrees(bearing.tick)}\n")
-    )
+  members(site, plan, antenna, arc)
+    .map(member => "  {site.customers[member.customer].name} at {in_degrees(member.tick)}\n")
+    .join("")
+}
+
+type Member { customer: Size, tick: Tick }
+
+// Lists an antenna's customers clockwise across its beam.
+fn members(site: Site, plan: Plan, antenna: Size, arc: Arc) -> List<Member> {
+  // It has each of them once, with their own bearing, and nobody else.
+  claim result.size == plan.served_by.count(server => server == antenna)
+  claim every customer, server in plan.served_by {
+    if server == antenna {
+      any member in result { member.customer == customer }
+    }
   }
 
-  lines.sort_by(line => line.0)
-  lines.map(line => line.1).join("")
+  claim every member in result {
+    plan.served_by[member.customer] == antenna
+      and site.customers[member.customer].position.bearing()?.tick == member.tick
+  }
+
+  var found = List<Member>()
+  for customer, server in plan.served_by {
+    if server != antenna { continue }
+    bearing =
+      site.customers[customer].position.bearing() else panic("a served customer has a bearing")
+    found.push(Member { customer, tick: bearing.tick })
+  }
+
+  found.sort_by(member => clockwise(arc.start, member.tick))
+  found
 }
 
 fn describe_reason(site: Site, reason: Reason) -> Text {

@@ -31,7 +31,7 @@ type Reader {
   customer_names: Set<Text> = Set(),
 }
 
-pub fn parse(input: [u8]) -> Site {
+pub fn parse(input: [u8]) -> Site uses nothing {
   var reader = Reader {}, number = 0
   for line in (input.strip_prefix("\u{feff}") else input).split('\n') {
     number += 1
