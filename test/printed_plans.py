@@ -1,18 +1,13 @@
 #!/usr/bin/env python3
-"""Runs the built program on large sites, and checks what it prints by trigonometry."""
-import math
+"""Runs the built program on sites of every size, and checks all that it prints."""
+import collections
 import os
 import random
 import re
 import resource
 import subprocess
 
-BEAM = re.compile(r"(\S+): aim (\S+)° ± (\S+)°, beam \S+ to \S+, load (\d+) of (\d+)$")
-SLACK = 1e-9  # degrees, for rounding in floats
-
-
-def apart(a, b):
-    return abs((a - b + 180) % 360 - 180)
+from plan_check import PrintedPlan
 
 
 def villages(count, scale):
@@ -25,46 +20,65 @@ def villages(count, scale):
     return customers
 
 
-def check(antennas, forbidden, customers):
-    """Checks every rule on the printed plan, and returns the loads and the rooms."""
-    lines = [f"antenna {name} width {w} range {r} capacity {c}" for name, (w, r, c) in antennas.items()]
+def crowded_site(rng):
+    """A small grid puts many customers on edges and in one direction, and a few are near an axis."""
+    size = rng.choice([4, 12, 300])
+    antennas = {
+        f"a{i}": (
+            rng.choice([0.1, 10, 22.5, 45, 90, 135, 200, 359.9]),
+            rng.choice([size // 2, size, 2 * size, 50_000]),
+            rng.choice([1, 3, 10, 1000]),
+        )
+        for i in range(rng.choice([1, 2, 3, 4, 6, 9, 11]))
+    }
+    starts = [(45 * rng.randrange(8) + rng.choice([0, 0, 0.01, 10, 359.99])) % 360 for _ in range(rng.randrange(4))]
+    forbidden = [(round(start, 2), round((start + rng.choice([0, 20, 45])) % 360, 2)) for start in starts]
+    positions = [(rng.randint(-size, size), rng.randint(-size, size)) for _ in range(rng.choice([1, 10, 40]))]
+    for _ in range(rng.randrange(3)):
+        positions.append(rng.sample([rng.randint(-3, 3), rng.choice([-10_000, 10_000])], 2))
+    return antennas, forbidden, {f"c{i}": position for i, position in enumerate(positions)}
+
+
+def run(antennas, forbidden, customers, mast=(0, 0)):
+    lines = [f"mast {mast[0]} {mast[1]}"]
+    lines += [f"antenna {name} width {w} range {r} capacity {c}" for name, (w, r, c) in antennas.items()]
     lines += [f"forbid {start} {end}" for start, end in forbidden]
-    lines += [f"customer {name} {east} {north}" for name, (east, north) in customers.items()]
-    output = subprocess.run(
+    lines += [f"customer {name} {mast[0] + east} {mast[1] + north}" for name, (east, north) in customers.items()]
+    return subprocess.run(
         [os.environ["PROGRAM"]], input="\n".join(lines), stdout=subprocess.PIPE, encoding="utf-8", check=True
     ).stdout
 
-    summary, *sections = output.strip().split("\n\n")
-    named, loads, rooms = [], [], []
-    for section in sections:
-        heading, *members = section.split("\n")
-        names = [member.split()[0].rstrip(":") for member in members]
-        named += names
-        if heading == "Left out:" or heading.endswith("switch off, no customers"):
-            continue
 
-        antenna, aim, room, load, printed_capacity = BEAM.match(heading).groups()
-        aim, room = float(aim), float(room)
-        width, reach, capacity = antennas[antenna]
-        assert len(names) == int(load) <= capacity == int(printed_capacity), heading
-        loads.append(len(names))
-        rooms.append(room)
-        for start, end in forbidden:
-            half = (end - start) % 360 / 2
-            assert apart(aim, start + half) > width / 2 + room + half + SLACK, heading
-        for name in names:
-            east, north = customers[name]
-            assert east**2 + north**2 <= reach**2, name
-            assert apart(aim, math.degrees(math.atan2(east, north))) <= width / 2 - room + SLACK, name
-
-    assert sorted(named) == sorted(customers), "everyone is listed exactly once"
-    assert summary == f"Serving {sum(loads)} of {len(customers)} customers.", summary
-    return loads, rooms
+def check(*site):
+    """Checks every rule on the printed plan, and returns the loads and the rooms."""
+    plan = PrintedPlan(*site, run(*site))
+    plan.check()
+    return [len(beam.members) for beam in plan.beams.values()], [beam.room for beam in plan.beams.values()]
 
 
 def seconds_used():
     return resource.getrusage(resource.RUSAGE_CHILDREN).ru_utime
 
+
+# Small sites give every reason, and groups across due north. Neither a second run nor moving the
+# whole site on the map changes a plan.
+reasons, groups_across_north = collections.Counter(), 0
+for seed in range(600):
+    site = crowded_site(random.Random(seed))
+    output = run(*site)
+    try:
+        assert output == run(*site) == run(*site, mast=(-70, 1234))
+        plan = PrintedPlan(*site, output)
+        plan.check()
+    except Exception:
+        print(f"seed {seed}: {site}\n{output}")
+        raise
+
+    reasons.update(re.sub(r"\ba\d+", "ANTENNA", reason) for _, reason in plan.reasons)
+    for beam in plan.beams.values():
+        groups_across_north += plan.customers[beam.members[0]].angle > plan.customers[beam.members[-1]].angle + 1
+assert len(reasons) == 9 and min(reasons.values()) >= 5, reasons
+assert groups_across_north >= 50, groups_across_north
 
 # Four wide beams can cover everyone, in four equal groups.
 assert check({f"a{i}": (180, 20_000, 30_000) for i in range(4)}, [], villages(100_000, 1))[0] == [25_000] * 4

@@ -1,0 +1,152 @@
+"""Reads a printed plan, and checks every line of it against the site, by trigonometry.
+
+Angles are in hundredths of a degree, clockwise from due north.
+"""
+import math
+import re
+from collections import namedtuple
+
+TURN = 36_000
+ANGLE = r"(\d+\.\d\d)°"
+HEADING = re.compile(rf"aim {ANGLE} ± {ANGLE}, beam {ANGLE} to {ANGLE}, load (\d+) of (\d+)")
+MEMBER = re.compile(rf"  (\S+) at {ANGLE}")
+CAVEAT = "There are too many kinds of antenna to try every order, so another may serve more."
+
+Antenna = namedtuple("Antenna", "width range capacity")
+Customer = namedtuple("Customer", "angle squared_distance line")
+Beam = namedtuple("Beam", "start room members")
+
+
+def hundredths(degrees):
+    return round(float(degrees) * 100)
+
+
+def angle_of(east, north):
+    """Returns None at the mast. Equal directions give equal floats, and multiples of 45° are exact."""
+    divisor = math.gcd(east, north)
+    if divisor == 0:
+        return None
+    east, north = east // divisor, north // divisor
+    angle = math.degrees(math.atan2(east, north)) * 100 % TURN
+    return round(angle) if max(abs(east), abs(north)) == 1 else angle
+
+
+class PrintedPlan:
+    def __init__(self, antennas, forbidden, customers, output):
+        self.antennas = {name: Antenna(hundredths(w), r, c) for name, (w, r, c) in antennas.items()}
+        self.forbidden = [(hundredths(start), hundredths(end - start) % TURN) for start, end in forbidden]
+        self.customers = {
+            name: Customer(angle_of(east, north), east**2 + north**2, line)
+            for line, (name, (east, north)) in enumerate(customers.items())
+        }
+
+        assert output.endswith("\n")
+        self.summary, *sections = (section.split("\n") for section in output[:-1].split("\n\n"))
+        self.reasons = []
+        if sections[-1][0] == "Left out:":
+            self.reasons = [re.fullmatch(r"  (\S+): (.+)", line).groups() for line in sections.pop()[1:]]
+            assert self.reasons, "an empty list isn't printed"
+
+        self.beams = {}
+        assert len(sections) == len(antennas)
+        for name, (heading, *lines) in zip(antennas, sections):
+            assert heading.startswith(f"{name}: "), heading
+            if (heading, lines) != (f"{name}: switch off, no customers", []):
+                self.beams[name] = self.read_beam(self.antennas[name], heading[len(name) + 2 :], lines)
+        self.servers = {member: name for name, beam in self.beams.items() for member in beam.members}
+
+    def read_beam(self, antenna, heading, lines):
+        *angles, load, capacity = HEADING.fullmatch(heading).groups()
+        aim, room, start, end = map(hundredths, angles)
+        assert aim < TURN, heading
+        assert (start, end) == ((aim - antenna.width // 2) % TURN, (aim + antenna.width // 2) % TURN), heading
+        assert 0 < len(lines) == int(load) <= antenna.capacity == int(capacity), heading
+
+        members = [MEMBER.fullmatch(line).groups() for line in lines]
+        for name, bearing in members:
+            assert hundredths(bearing) == math.floor(self.customers[name].angle), name
+        turns = [(hundredths(bearing) - start) % TURN for _, bearing in members]
+        assert turns == sorted(turns), f"{heading}: the list isn't clockwise"
+        return Beam(start, room, [name for name, _ in members])
+
+    def check(self):
+        served = [member for beam in self.beams.values() for member in beam.members]
+        named = served + [name for name, _ in self.reasons]
+        assert sorted(named) == sorted(self.customers), "everyone is listed exactly once"
+        noun = "customer" if len(self.customers) == 1 else "customers"
+        assert self.summary[0] == f"Serving {len(served)} of {len(self.customers)} {noun}.", self.summary
+        assert self.summary[1:] == [] or (self.summary[1:] == [CAVEAT] and len(self.antennas) > 8), self.summary
+
+        across = {name: self.across_beam(name) for name in self.beams}
+        for name, beam in self.beams.items():
+            self.check_room(name, beam)
+            self.check_group(name, across[name])
+        for name, reason in self.reasons:
+            assert self.is_true(name, reason, across), f"{name}: {reason}"
+
+    def check_room(self, name, beam):
+        """The beam can turn by its room either way, and that's within a hundredth of all it can turn."""
+        width = self.antennas[name].width
+        turns = [self.turn_into(name, member) for member in beam.members]
+        clockwise, back = math.floor(min(turns)), math.floor(width - max(turns))
+        for start, span in self.forbidden:
+            ahead = (start - beam.start) % TURN
+            clockwise = min(clockwise, ahead - width - 1)
+            back = min(back, TURN - ahead - span - 1)
+        assert min(clockwise, back) == beam.room >= 0 and abs(clockwise - back) <= 1, name
+
+    def check_group(self, name, across):
+        """From its first customer to its last, a group has everyone in range, and nobody of another."""
+        places = [across[member] for member in self.beams[name].members]
+        first, last = min(places), max(places)
+        for other, place in across.items():
+            if first <= place <= last:
+                assert self.servers.get(other) == (name if self.reaches(name, other) else None), (name, other)
+
+    def across_beam(self, antenna):
+        """Returns a key for each customer in the beam, which sorts them from its first edge."""
+        return {
+            name: (turn, customer.squared_distance, customer.line)
+            for name, customer in self.customers.items()
+            if customer.angle is not None and (turn := self.turn_into(antenna, name)) <= self.antennas[antenna].width
+        }
+
+    def turn_into(self, antenna, name):
+        return (self.customers[name].angle - self.beams[antenna].start) % TURN
+
+    def reaches(self, antenna, name):
+        return self.customers[name].squared_distance <= self.antennas[antenna].range ** 2
+
+    def is_true(self, name, reason, across):
+        angle = self.customers[name].angle
+        if angle is None:
+            return reason == "at the mast itself, in no direction"
+        reaching = [antenna for antenna in self.antennas if self.reaches(antenna, name)]
+        if not reaching:
+            return reason == "out of every antenna's range"
+        if any((angle - start) % TURN <= span for start, span in self.forbidden):
+            return reason == "in a forbidden direction"
+
+        behind = min(((angle - start - span) % TURN for start, span in self.forbidden), default=TURN)
+        ahead = min(((start - angle) % TURN for start, _ in self.forbidden), default=TURN)
+        if min(behind, ahead) < 1:
+            return reason == "less than 0.01° from a forbidden direction"
+        if all(self.antennas[antenna].width + 2 > round(behind + ahead) for antenna in reaching):
+            return reason == "no antenna in range fits between the forbidden directions on either side"
+
+        facing = [antenna for antenna in self.beams if name in across[antenna]]
+        able = [antenna for antenna in facing if antenna in reaching]
+        spare = [antenna for antenna in able if len(self.beams[antenna].members) < self.antennas[antenna].capacity]
+        if spare:
+            return all(self.is_cut_off(name, antenna, across[antenna]) for antenna in spare) and any(
+                reason == f"in the beam of {antenna}, but cut off from its group by another" for antenna in spare
+            )
+        if able:
+            return any(reason == f"in the beam of {antenna}, which is full" for antenna in able)
+        if facing:
+            return any(reason == f"in the direction of {antenna}, but out of its range" for antenna in facing)
+        return reason == "outside every beam"
+
+    def is_cut_off(self, name, antenna, across):
+        first, last = sorted([across[name], across[self.beams[antenna].members[0]]])
+        return any(first < place < last and self.servers.get(other, antenna) != antenna for other, place in across.items())
