@@ -83,6 +83,28 @@ pub fn busy_site(seed: u32, antennas: Int, customers: Int) -> Site {
   site
 }
 
+// With mixed ranges, no gaps and nothing forbidden, no cut of the ring is plainly the best, so the
+// search among them branches deeply.
+pub fn even_site(seed: u32, antennas: Int, customers: Int) -> Site {
+  var rng = random.new(seed), site = Site { antennas: [], forbidden: [], customers: [] }
+  fair_width = min(360_0 / antennas, 170_0)
+  for index in 0..antennas {
+    site.antennas.push(Antenna {
+      name: "a{index}",
+      width: 10 * rng.between(fair_width / 2, 2 * fair_width),
+      range: rng.between(500, 1500),
+      capacity: 1 + rng.between(customers / 2, 2 * customers) / antennas,
+    })
+  }
+
+  for index in 0..customers {
+    position = Position { east: rng.between(-1000, 1000), north: rng.between(-1000, 1000) }
+    site.customers.push(Customer { name: "c{index}", position })
+  }
+
+  site
+}
+
 // Returns hundredths of a degree from north, rounded so that equal directions are equal.
 pub fn angle_of(position: Position) -> F64 {
   degrees = F64(position.east).atan2(F64(position.north)).to_degrees()

@@ -1,7 +1,8 @@
 import random
-import ./model { Duty, Merit, busy_site, every_plan, merit_of, random_site }
+import ./geometry { Position }
+import ./model { Duty, Merit, busy_site, even_site, every_plan, merit_of, random_site }
+import ./plain { plain_best }
 import ./plans { Aim }
-import ./rings { Ring }
 import ./site_file
 
 fn plan_for(text: Str) -> Plan { make_plan(site_file.parse(text)).plan }
@@ -26,6 +27,9 @@ fn expect_best(site: Site) {
   expect plans.has(ours)
   merit = merit_of(site, ours)
   for other in plans { expect not merit_of(site, other).beats(merit) }
+
+  // This holds the plain search to the model too, since larger sites rely on it.
+  expect plain_best(site) == merit
 }
 
 fn merit_for(site: Site) -> Merit { merit_of(site, make_plan(site).plan.duties()) }
@@ -49,41 +53,38 @@ test "a plain search finds nothing better on a larger site" (seed: u32, antennas
   expect merit_for(site) == plain_best(site)
 }
 
-// Tries every cut of the ring. From each, it keeps the best duties for every set of antennas up to
-// every place, with no bounds and no shortcuts. It shares only the ring with the program.
-fn plain_best(site: Site) -> Merit {
-  ring = Ring.of(site)
-  idle = site.antennas.map(_ => Duty { load: 0, room: 0 })
-  var best = merit_of(site, idle)
-  for cut in 0..ring.lap() {
-    var kept = List.filled(1 << idle.size, List.filled(ring.lap() + 1, idle))
-    for set in 0..kept.size {
-      for start in 0..ring.lap() {
-        before = copy kept[set][start]
-        keep_better(site, edit kept[set][start + 1], before)
-        for index, antenna in site.antennas {
-          if (set >> index) % 2 == 1 { continue }
-          var duties = copy before
-          for last in start..ring.lap() {
-            aim = ring.best_aim(antenna.width, cut + start, cut + last) else break
-            if not antenna.reaches(ring.stop(cut + last).position) { continue }
-            duties[index] = Duty { load: duties[index].load + 1, room: aim.room }
-            if duties[index].load > antenna.capacity { break }
-            keep_better(site, edit kept[set + (1 << index)][last + 1], duties)
-          }
-        }
-      }
+type UpToSix = Int where 2 <= it <= 6
 
-      merit = merit_of(site, kept[set][ring.lap()])
-      if merit.beats(best) { best = merit }
-    }
-  }
-
-  best
+test "nor does it among evenly spread customers" (seed: u32, antennas: UpToSix) {
+  site = even_site(seed, antennas, 60 + Int(seed % 61))
+  expect merit_for(site) == plain_best(site)
 }
 
-fn keep_better(site: Site, edit kept: List<Duty>, duties: [Duty]) {
-  if merit_of(site, duties).beats(merit_of(site, kept)) { kept = duties }
+test "nor with up to 300 of them, or up to eight antennas" {
+  set_time_limit(120s)
+  (antennas, customers) = each((2, 300), (3, 300), (4, 300), (5, 300), (6, 200), (7, 80), (8, 60))
+  site = even_site(u32(each(0..6)), antennas, customers)
+  expect merit_for(site) == plain_best(site)
+}
+
+test "nor in villages, with six to eight antennas" {
+  site = busy_site(u32(each(0..12)), each(6..=8), 30)
+  expect merit_for(site) == plain_best(site)
+}
+
+// A quarter turn keeps positions whole, and moves due north to another part of the site.
+test "turning the whole site changes neither the number served, the shares nor the rooms" (
+  seed: u32,
+  antennas: UpToEight,
+) {
+  site = busy_site(seed, antennas, 50)
+  var turned = copy site
+  for edit arc in turned.forbidden { arc.start = (arc.start + 90_00) % 360_00 }
+  for edit customer in turned.customers {
+    customer.position = Position { east: customer.position.north, north: -customer.position.east }
+  }
+
+  expect merit_for(turned) == merit_for(site)
 }
 
 test "of two ways to pair customers, the one with more room is chosen" {
