@@ -1,0 +1,110 @@
+// A bound that's wrong only loses the best plan on the rare site where it prunes the best cut, so
+// these tests try the bounds themselves, against every lap that they speak for.
+import random
+import ./model { busy_site, even_site }
+
+type UpToSix = Int where 2 <= it <= 6
+
+fn sample_site(seed: u32, antennas: Int) -> Site {
+  customers = 60 + Int(seed % 41)
+  if seed % 4 == 3 {
+    busy_site(seed, antennas, customers)
+  } else {
+    even_site(seed, antennas, customers)
+  }
+}
+
+// Half the time, these are stricter than the rules, as they are while a plan is being improved.
+fn sample_terms(seed: u32, search: Search) -> List<Terms> {
+  var rng = random.new(seed), terms = search.loosest_terms()
+  if rng.below(2) == 0 { return terms }
+  for edit each in terms {
+    each = Terms {
+      max_load: each.max_load - rng.below(each.max_load / 3 + 1),
+      min_room: rng.below(5_00),
+    }
+  }
+
+  terms
+}
+
+fn Search.sweeper(self, terms: [Terms]) -> Sweeper {
+  Sweeper.new(@choices(terms), Orders.of(@site.antennas, terms).chains)
+}
+
+fn every_lap(sweeper: Sweeper, lap: Int) -> List<Sweep> {
+  List.filled_by(lap, cut => sweeper.sweep(cut, cut + lap, 0) else panic("nobody is needed"))
+}
+
+// Returns the ranges that halving these cuts again and again leads to.
+fn Cuts.and_parts(self) -> List<Cuts> {
+  if @spread() == 0 { return [self] }
+  [self] + @halves().flat_map(half => half.and_parts())
+}
+
+test "no lap serves more than the bound for its cuts" (seed: u32, antennas: UpToSix) {
+  site = sample_site(seed, antennas)
+  search = Search.new(site)
+  lap = search.ring.lap()
+  if lap == 0 { return }
+  sweeper = search.sweeper(sample_terms(seed, search))
+  served = every_lap(sweeper, lap).map(sweep => sweep.served())
+  for cuts in all_cuts(lap).and_parts() {
+    most = served[cuts.first..=cuts.last].max() else panic("a range has a cut")
+    for needed in [most, most - 1] {
+      expect served_bound(sweeper, lap, cuts, needed) is some(bound)
+        and if cuts.spread() == 0 { bound == most } else { bound >= most }
+    }
+
+    if cuts.spread() == 0 { expect served_bound(sweeper, lap, cuts, most + 1) is none }
+  }
+}
+
+test "no lap scores below the bound for its cuts" (seed: u32, antennas: UpToSix) {
+  site = sample_site(seed, antennas)
+  search = Search.new(site)
+  lap = search.ring.lap()
+  if lap == 0 { return }
+  sweeper = search.sweeper(sample_terms(seed, search))
+  scorer = Scorer.new(site.antennas, search.ring)
+  laps = every_lap(sweeper, lap)
+    .map(sweep => (-sweep.served(), sweeper.best_ending(sweep, scorer).score))
+  for cuts in all_cuts(lap).and_parts() {
+    (loss, best) = laps[cuts.first..=cuts.last].min() else panic("a range has a cut")
+    expect score_bound(sweeper, scorer, lap, cuts, -loss) is some(bound)
+      and if cuts.spread() == 0 { bound == best } else { bound <= best }
+  }
+}
+
+test "each search finds the best of its cuts, whichever those are" (seed: u32, antennas: UpToSix) {
+  site = sample_site(seed, antennas)
+  search = Search.new(site)
+  lap = search.ring.lap()
+  if lap == 0 { return }
+  sweeper = search.sweeper(sample_terms(seed, search))
+  scorer = Scorer.new(site.antennas, search.ring)
+  laps = every_lap(sweeper, lap)
+    .map(sweep => (-sweep.served(), sweeper.best_ending(sweep, scorer).score))
+  for cuts in all_cuts(lap).and_parts() {
+    best = laps[cuts.first..=cuts.last].min() else panic("a range has a cut")
+    most = -best.0
+    expect best_cut(sweeper, lap, cuts, 0, lap) is some(cut) and laps[cut].0 == best.0
+    expect best_cut(sweeper, lap, cuts, most, most) is some(cut) and laps[cut].0 == best.0
+    expect best_cut(sweeper, lap, cuts, most + 1, most + 1) is none
+    expect laps[fairest_cut(sweeper, scorer, lap, cuts, most)] == best
+  }
+}
+
+test "no group spans all the cuts to try" (seed: u32, antennas: UpToSix) {
+  site = sample_site(seed, antennas)
+  search = Search.new(site)
+  lap = search.ring.lap()
+  choices = search.choices(sample_terms(seed, search))
+  cuts = cuts_to_try(choices, lap)
+  if cuts == all_cuts(lap) { return }
+
+  // Such a group would hold the place before the first cut, and the place after the last.
+  for each in choices {
+    expect each.earliest_start[lap + cuts.last + 1] > lap + cuts.first - 1
+  }
+}
