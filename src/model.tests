@@ -105,6 +105,15 @@ pub fn even_site(seed: u32, antennas: Int, customers: Int) -> Site {
   site
 }
 
+// Gives a site only this many kinds of antenna, by copying its first ones over the others.
+pub fn with_kinds(take site: Site, kinds: Int) -> Site {
+  for index in kinds..site.antennas.size {
+    site.antennas[index] = Antenna { ..site.antennas[index % kinds], name: "a{index}" }
+  }
+
+  site
+}
+
 // Returns hundredths of a degree from north, rounded so that equal directions are equal.
 pub fn angle_of(position: Position) -> F64 {
   degrees = F64(position.east).atan2(F64(position.north)).to_degrees()

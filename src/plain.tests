@@ -13,7 +13,25 @@ pub fn plain_best(site: Site) -> Merit {
 
   // No group is long enough to span all of these cuts, so every plan has a break at one.
   cuts = groups.join([]).join([]).map(group => group.length).max() else 0
-  best = List.filled_by(cuts, cut => best_lap(site, groups, cut)).min() else Cost {}
+  best_of_laps(site, groups, cuts, List.filled(groups.size, 0))
+}
+
+// Does the same for the plans in which, from some cut, the antennas of each chain keep their order.
+pub fn plain_best_in_order(site: Site, chains: [List<Size>]) -> Merit {
+  ring = Ring.of(site)
+  var earlier = List.filled(site.antennas.size, 0)
+  for chain in chains {
+    for i in 1..chain.size {
+      earlier[chain[i]] = earlier[chain[i - 1]] + (1 << chain[i - 1])
+    }
+  }
+
+  best_of_laps(site, groups_of(site, ring), ring.lap(), earlier)
+}
+
+// `earlier` has a set for each antenna, as bits, of those that have to come before it or be off.
+fn best_of_laps(site: Site, groups: Groups, cuts: Int, earlier: [Int]) -> Merit {
+  best = List.filled_by(cuts, cut => best_lap(groups, cut, earlier)).min() else Cost {}
   best.merit(site)
 }
 
@@ -41,24 +59,24 @@ fn groups_of(site: Site, ring: Ring) -> Groups {
 }
 
 // Keeps the least cost for every set of antennas, up to every place in the lap from `cut`.
-fn best_lap(site: Site, groups: Groups, cut: Int) -> Cost {
+fn best_lap(groups: Groups, cut: Int, earlier: [Int]) -> Cost {
   lap = groups[0].size
-  var kept = List.filled(1 << site.antennas.size, List.filled(lap + 1, Cost {})), best = Cost {}
-  for set in 0..kept.size {
-    for start in 0..lap {
-      before = kept[set][start]
-      kept[set][start + 1] = min(kept[set][start + 1], before)
-      for antenna in 0..site.antennas.size {
-        if (set >> antenna) % 2 == 1 { continue }
-        edit row = kept[set + (1 << antenna)]
-        for group in groups[antenna][(cut + start) % lap] {
-          edit after = row.get(start + group.length) else break
+  var kept = Map.of_pairs([(0, List.filled(lap + 1, Cost {}))]), best = Cost {}
+  for set in 0..1 << groups.size {
+    var row = kept.swap_remove(set) else continue
+    for place in 1..=lap { row[place] = min(row[place], row[place - 1]) }
+    best = min(best, row[lap])
+    for antenna, choices in groups {
+      if (set >> antenna) % 2 == 1 or (set & earlier[antenna]) != earlier[antenna] { continue }
+      edit next = kept.get_or_insert_by(set + (1 << antenna), () => copy row)
+      for start, before in row {
+        next[start] = min(next[start], before)
+        for group in choices[(cut + start) % lap] {
+          edit after = next.get(start + group.length) else break
           if before.loss - group.load <= after.loss { after = min(after, before.plus(group)) }
         }
       }
     }
-
-    best = min(best, kept[set][lap])
   }
 
   best

@@ -1,7 +1,8 @@
 import random
 import ./geometry { Position }
-import ./model { Duty, Merit, busy_site, even_site, every_plan, merit_of, random_site }
-import ./plain { plain_best }
+import ./model { Duty, Merit, busy_site, even_site, every_plan, merit_of, random_site, with_kinds }
+import ./orders { Orders }
+import ./plain { plain_best, plain_best_in_order }
 import ./plans { Aim }
 import ./site_file
 
@@ -142,4 +143,22 @@ fn different_antennas(count: Int, width: Int) -> Text {
 test "with too many antennas to try every order, a plan that can't be beaten is still certain" {
   outcome = make_plan(site_file.parse(different_antennas(30, 20) + village("n", 100, 60)))
   expect outcome.is_certainly_fullest and outcome.plan.loads() == List.filled(30, 2)
+}
+
+test "past eight antennas, no plan in the orders that are tried serves more" {
+  site = even_site(u32(each(0..10)), each(9, 10), 40)
+  chains = Orders.of(site.antennas, Search.new(site).loosest_terms()).chains
+  expect make_plan(site).plan.served() == plain_best_in_order(site, chains).served
+}
+
+test "nine antennas of a few kinds serve the most in any order, and the plan is certain" {
+  site = with_kinds(even_site(u32(each(0..4)), 9, 30), each(1, 3, 5))
+  outcome = make_plan(site)
+  expect outcome.is_certainly_fullest and outcome.plan.served() == plain_best(site).served
+}
+
+test "a plan that another order beats isn't certain" {
+  site = even_site(34, 9, 30)
+  outcome = make_plan(site)
+  expect outcome.plan.served() < plain_best(site).served and not outcome.is_certainly_fullest
 }

@@ -1,7 +1,7 @@
 // A bound that's wrong only loses the best plan on the rare site where it prunes the best cut, so
 // these tests try the bounds themselves, against every lap that they speak for.
 import random
-import ./model { busy_site, even_site }
+import ./model { busy_site, even_site, with_kinds }
 
 type UpToSix = Int where 2 <= it <= 6
 
@@ -107,4 +107,53 @@ test "no group spans all the cuts to try" (seed: u32, antennas: UpToSix) {
   for each in choices {
     expect each.earliest_start[lap + cuts.last + 1] > lap + cuts.first - 1
   }
+}
+
+type PastEight = Int where 9 <= it <= 12
+
+test "where orders are missing, the fullest plan is the best from any cut" (
+  seed: u32,
+  antennas: PastEight,
+) {
+  site = even_site(seed, antennas, 30 + Int(seed % 31))
+  search = Search.new(site)
+  most = search.fullest_plan().plan.served()
+  sweeper = search.sweeper(search.loosest_terms())
+  lap = search.ring.lap()
+  for cut in 0..lap { expect sweeper.sweep(cut, cut + lap, most + 1) is none }
+}
+
+// Tries every order, however many stages that takes.
+fn Search.most_in_any_order(self) -> Int {
+  choices = @choices(@loosest_terms())
+  lap = @ring.lap()
+  sweeper = Sweeper.new(choices, List.filled_by(choices.size, i => [Size(i)]))
+  cut = best_cut(sweeper, lap, cuts_to_try(choices, lap), 0, lap) else panic("nobody is needed")
+  sweeper.sweep(cut, cut + lap, 0)?.served() else panic("nobody is needed")
+}
+
+type Kinds = Int where 1 <= it <= 10
+
+test "a total that's called certain is the most in any order" (seed: u32, kinds: Kinds) {
+  site = with_kinds(even_site(seed, 10, 20 + Int(seed % 21)), kinds)
+  search = Search.new(site)
+  served = search.fullest_plan().plan.served()
+  if search.is_certainly_most(served) { expect served == search.most_in_any_order() }
+}
+
+// No rule says how good those orders are, so this keeps them from getting worse than they were.
+test "the orders that are tried lose few customers, and never without saying so" {
+  set_time_limit(120s)
+  (antennas, sites, most_lost) = each((9, 60, 3), (10, 60, 7), (12, 20, 8))
+  var lost = 0
+  for seed in 0..sites {
+    site = even_site(u32(seed), antennas, 60)
+    search = Search.new(site)
+    served = search.fullest_plan().plan.served()
+    most = search.most_in_any_order()
+    expect served == most or (served < most and not search.is_certainly_most(served))
+    lost += most - served
+  }
+
+  expect lost <= most_lost
 }
