@@ -29,6 +29,11 @@ pub fn plain_best_in_order(site: Site, chains: [List<Size>]) -> Merit {
   best_of_laps(site, groups_of(site, ring), ring.lap(), earlier)
 }
 
+// Does the same for the plans that have a break just before the ring's first place.
+pub fn plain_best_from_north(site: Site) -> Merit {
+  best_of_laps(site, groups_of(site, Ring.of(site)), 1, List.filled(site.antennas.size, 0))
+}
+
 // `earlier` has a set for each antenna, as bits, of those that have to come before it or be off.
 fn best_of_laps(site: Site, groups: Groups, cuts: Int, earlier: [Int]) -> Merit {
   best = List.filled_by(cuts, cut => best_lap(groups, cut, earlier)).min() else Cost {}

@@ -145,6 +145,11 @@ test "with too many antennas to try every order, a plan that can't be beaten is 
   expect outcome.is_certainly_fullest and outcome.plan.loads() == List.filled(30, 2)
 }
 
+test "so is one that fills every antenna" {
+  outcome = make_plan(site_file.parse(different_antennas(9, 20) + village("n", 100, 30)))
+  expect outcome.is_certainly_fullest and outcome.plan.loads() == List.filled(9, 3)
+}
+
 test "past eight antennas, no plan in the orders that are tried serves more" {
   site = even_site(u32(each(0..10)), each(9, 10), 40)
   chains = Orders.of(site.antennas, Search.new(site).loosest_terms()).chains
@@ -157,6 +162,7 @@ test "nine antennas of a few kinds serve the most in any order, and the plan is 
   expect outcome.is_certainly_fullest and outcome.plan.served() == plain_best(site).served
 }
 
+// If better orders ever reach this site's best plan, find another site that they miss.
 test "a plan that another order beats isn't certain" {
   site = even_site(34, 9, 30)
   outcome = make_plan(site)

@@ -144,7 +144,7 @@ test "a total that's called certain is the most in any order" (seed: u32, kinds:
 // No rule says how good those orders are, so this keeps them from getting worse than they were.
 test "the orders that are tried lose few customers, and never without saying so" {
   set_time_limit(120s)
-  (antennas, sites, most_lost) = each((9, 60, 3), (10, 60, 7), (12, 20, 8))
+  (antennas, sites, most_lost) = each((9, 60, 3), (10, 60, 7), (12, 20, 7))
   var lost = 0
   for seed in 0..sites {
     site = even_site(u32(seed), antennas, 60)

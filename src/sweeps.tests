@@ -1,6 +1,9 @@
 import ./choices { Terms }
+import ./model { Duty, busy_site, even_site, merit_of }
+import ./plain { plain_best_from_north }
 import ./rings { Ring }
 import ./site_file
+import ./sites { Site }
 
 // Going clockwise, there are two far customers, one near one who's on his own, and three near ones.
 fn sweeper(chains: [List<Size>]) -> Sweeper {
@@ -34,8 +37,7 @@ test "antennas in one chain keep their order" {
 test "a stretch can pass due north" { expect sweeper([[0, 1]]).sweep(3, 9, 0)?.served() == 5 }
 
 // Sweeps one lap from due north, with the antennas in any order.
-fn best_runs(text: Str) -> List<Run> {
-  site = site_file.parse(text)
+fn best_runs_of(site: Site) -> List<Run> {
   ring = Ring.of(site)
   choices = site.antennas.map(antenna => {
     Choices.of(ring, antenna, Terms { max_load: antenna.capacity, min_room: 0 })
@@ -45,6 +47,8 @@ fn best_runs(text: Str) -> List<Run> {
   sweep = any_order.sweep(0, ring.lap(), 0) else panic("nobody is needed")
   any_order.best_ending(sweep, Scorer.new(site.antennas, ring)).runs()
 }
+
+fn best_runs(text: Str) -> List<Run> { best_runs_of(site_file.parse(text)) }
 
 test "the best ending has the most even shares" {
   customers = List.filled_by(9, i => "customer c{i} {i} 100\n").join("")
@@ -66,4 +70,28 @@ test "the best ending can pass over customers, and leave an antenna off" {
     "antenna a width 30 range 9 capacity 2\nantenna short width 30 range 1 capacity 2\n"
       + "customer a 0 5\ncustomer b 5 0\ncustomer c 6 0\ncustomer d 0 -5"
   ) == [Run { antenna: 0, start: 1, end: 3 }]
+}
+
+type UpToFour = Int where 2 <= it <= 4
+
+// A whole search narrows the terms first, so it seldom leaves this many ends to choose among.
+test "the best ending matches a plain search where groups are long" (
+  seed: u32,
+  antennas: UpToFour,
+) {
+  site = if seed % 2 == 0 { even_site(seed, antennas, 400) } else { busy_site(seed, antennas, 300) }
+  ring = Ring.of(site)
+  if ring.lap() == 0 { return }
+  var duties = List.filled(antennas, Duty { load: 0, room: 0 })
+  for run in best_runs_of(site) {
+    antenna = site.antennas[run.antenna]
+    aim = ring.best_aim(antenna.width, run.start, run.end - 1) else panic("a beam covers a run")
+    for place in run.start..run.end {
+      if antenna.reaches(ring.stop(place).position) { duties[run.antenna].load += 1 }
+    }
+
+    duties[run.antenna].room = aim.room
+  }
+
+  expect merit_of(site, duties) == plain_best_from_north(site)
 }
