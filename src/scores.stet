@@ -44,9 +44,73 @@ fn Share.of_capacity(self, capacity: Positive, limit: Size) -> Size {
   Size(min(i128(@load) * capacity / @capacity, limit))
 }
 
-// Returns a rank for each load of each antenna, up to `limit`. Ranks compare just as the shares do,
-// and more quickly. A share's rank is how many customers the antennas can hold without passing it.
+// A share's rank is how many customers the antennas can hold without passing it.
+spec fn rank_of(load: Int, capacity: Positive, antennas: [Antenna], limit: Int) -> Int {
+  antennas.sum(other => min(load * other.capacity / capacity, limit))
+}
+
+// The share `b` is one that an antenna of the site can have.
+pub proof fn ranks_compare_as_shares(
+  antennas: [Antenna],
+  limit: Size,
+  a: Share,
+  b: Share,
+  owner: Size,
+) {
+  require b.load <= limit, owner < antennas.size, antennas[owner].capacity == b.capacity
+  claim (rank_of(a.load, a.capacity, antennas, limit)
+      < rank_of(b.load, b.capacity, antennas, limit))
+    == (a.load * b.capacity < b.load * a.capacity)
+
+  if a.load * b.capacity < b.load * a.capacity {
+    prove every other in antennas {
+      a.load * other.capacity / a.capacity <= b.load * other.capacity / b.capacity
+    } by {
+      holds_no_more(a, b, other.capacity)
+    }
+
+    prove a.load * b.capacity / a.capacity < b.load
+    prove b.load * b.capacity / b.capacity == b.load
+    sum_without(antennas, owner, other => min(a.load * other.capacity / a.capacity, limit))
+    sum_without(antennas, owner, other => min(b.load * other.capacity / b.capacity, limit))
+    sum_le(
+      antennas.without(owner),
+      other => min(a.load * other.capacity / a.capacity, limit),
+      other => min(b.load * other.capacity / b.capacity, limit),
+    )
+  } else {
+    prove every other in antennas {
+      b.load * other.capacity / b.capacity <= a.load * other.capacity / a.capacity
+    } by {
+      holds_no_more(b, a, other.capacity)
+    }
+
+    sum_le(
+      antennas,
+      other => min(b.load * other.capacity / b.capacity, limit),
+      other => min(a.load * other.capacity / a.capacity, limit),
+    )
+  }
+}
+
+proof fn holds_no_more(a: Share, b: Share, capacity: Positive) {
+  require a.load * b.capacity <= b.load * a.capacity
+  claim a.load * capacity / a.capacity <= b.load * capacity / b.capacity
+
+  spec held = a.load * capacity / a.capacity
+  prove held * a.capacity <= a.load * capacity
+  prove held * a.capacity * b.capacity <= a.load * b.capacity * capacity
+  prove a.load * b.capacity * capacity <= b.load * a.capacity * capacity
+  prove held * b.capacity <= b.load * capacity
+}
+
+// Returns a rank for each load of each antenna, up to `limit`. Ranks compare more quickly than
+// shares do.
 fn share_ranks(antennas: [Antenna], limit: Size) -> List<List<Int>> {
+  claim every i, ranks in result {
+    every load, rank in ranks { rank == rank_of(load, antennas[i].capacity, antennas, limit) }
+  }
+
   antennas.map(antenna => List.filled_by(min(antenna.capacity, limit) + 1, load => {
     share = Share { load, capacity: antenna.capacity }
     antennas.sum(other => share.of_capacity(other.capacity, limit))

@@ -1,3 +1,5 @@
+import ./model { even_site }
+
 type Rank = Int where 1 <= it <= 4
 type Room = Int where 0 <= it <= 3
 type Groups = List<(Rank, Room)> where it.size <= 8
@@ -36,5 +38,24 @@ test "ranks compare exactly as shares do, even for the largest capacities" {
     for other_load, other_rank in ranks[b] {
       expect (rank < other_rank) == (i128(load) * capacities[b] < i128(other_load) * capacities[a])
     }
+  }
+}
+
+test "a scorer tells apart any two shares of large antennas" {
+  site = even_site(u32(each(0..4)), 3, 600)
+  ring = Ring.of(site)
+  scorer = Scorer.new(site.antennas, ring)
+  var shares = List<(F64, [Int; max_antennas])>()
+  for index, antenna in site.antennas {
+    for load in 1..=min(antenna.capacity, ring.lap()) {
+      score = scorer.add(Score.idle(), index, load, 0, 0)
+      shares.push((F64(load) / F64(antenna.capacity), score.shares))
+    }
+  }
+
+  shares.sort_by(share => share.0)
+  for i in 1..shares.size {
+    expect (shares[i - 1].0 < shares[i].0) == (shares[i - 1].1 < shares[i].1)
+    expect shares[i - 1].1 <= shares[i].1
   }
 }
