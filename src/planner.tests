@@ -68,6 +68,23 @@ test "nor with up to 300 of them, or up to eight antennas" {
   expect merit_for(site) == plain_best(site)
 }
 
+// A bound that's slightly too tight serves fewer on the first five, and balances the rest worse.
+test "nor on sites where the best cut is easily pruned" {
+  (seed, antennas, customers) = each(
+    (65, 2, 125),
+    (286, 3, 105),
+    (102, 4, 162),
+    (583, 5, 161),
+    (574, 6, 152),
+    (872, 6, 86),
+    (1010, 6, 83),
+    (1600, 6, 109),
+    (2139, 6, 84),
+  )
+  site = even_site(u32(seed), antennas, customers)
+  expect merit_for(site) == plain_best(site)
+}
+
 test "nor in villages, with six to eight antennas" {
   site = busy_site(u32(each(0..12)), each(6..=8), 30)
   expect merit_for(site) == plain_best(site)
