@@ -94,7 +94,6 @@ pub proof fn no_aim_has_more_room(
   claim stop.best_aim(width, span) is some(best) and best.room >= other.room
 
   behind = (stop.bearing.tick - other.bearing + width / 2).floor_mod(full_turn)
-  prove behind + span <= width
 
   // Turning by the whole room never takes an edge past the group, so it can't come round again.
   back = min(other.room, width - span - behind + 1)

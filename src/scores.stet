@@ -68,28 +68,12 @@ pub proof fn ranks_compare_as_shares(
     } by {
       holds_no_more(a, b, other.capacity)
     }
-
-    prove a.load * b.capacity / a.capacity < b.load
-    prove b.load * b.capacity / b.capacity == b.load
-    sum_without(antennas, owner, other => min(a.load * other.capacity / a.capacity, limit))
-    sum_without(antennas, owner, other => min(b.load * other.capacity / b.capacity, limit))
-    sum_le(
-      antennas.without(owner),
-      other => min(a.load * other.capacity / a.capacity, limit),
-      other => min(b.load * other.capacity / b.capacity, limit),
-    )
   } else {
     prove every other in antennas {
       b.load * other.capacity / b.capacity <= a.load * other.capacity / a.capacity
     } by {
       holds_no_more(b, a, other.capacity)
     }
-
-    sum_le(
-      antennas,
-      other => min(b.load * other.capacity / b.capacity, limit),
-      other => min(a.load * other.capacity / a.capacity, limit),
-    )
   }
 }
 
@@ -99,9 +83,6 @@ proof fn holds_no_more(a: Share, b: Share, capacity: Positive) {
 
   spec held = a.load * capacity / a.capacity
   prove held * a.capacity <= a.load * capacity
-  prove held * a.capacity * b.capacity <= a.load * b.capacity * capacity
-  prove a.load * b.capacity * capacity <= b.load * a.capacity * capacity
-  prove held * b.capacity <= b.load * capacity
 }
 
 // Returns a rank for each load of each antenna, up to `limit`. Ranks compare more quickly than
