@@ -6,7 +6,8 @@
 3. No antenna has more customers than its capacity.
 4. No beam overlaps a forbidden direction.
 5. An aim that is off by no more than its room for error still keeps rules 1 and 4.
-6. Customers on either side of due north are neighbors, like any others.
+6. Every group is consecutive, and customers on either side of due north are neighbors, like any
+   others.
 7. No other choice of consecutive groups serves more customers, unless the plan says that it may.
 8. With up to eight antennas, no choice of consecutive groups beats the printed plan, by the order in
    README.md's "How it chooses": the number served, then the sorted shares, then the sorted rooms.
@@ -34,6 +35,7 @@
   nearer, or earlier in the file, gives no priority.
 - A customer at the mast itself has no direction, and is left out.
 - An antenna with no customers gets no aim, and the plan says to switch it off.
-- A customer's printed bearing is rounded down to a hundredth of a degree.
+- A customer's printed bearing is rounded down to a hundredth of a degree. An antenna's customers
+  are listed clockwise across its beam, and as in the file where their printed bearings are equal.
 - `forbid 0 360` forbids every direction. Any other arc whose ends meet is a single direction.
 - Two antennas can't share a name, and nor can two customers. A site needs at least one antenna.

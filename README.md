@@ -68,21 +68,42 @@ eight and 2,000, and minutes for four and 100,000. Four identical antennas with 
 took 6 to 15 seconds.
 
 ## What's proved, checked and tested
-**Checked on every run,** before anything is printed, by a check that's proved to imply these rules:
+**Checked on every run,** before anything is printed. The check is proved to accept exactly the plans
+that keep these rules, and a plan that fails it stops the program.
 - Every served customer has one antenna, and is inside its beam and within its range.
 - No antenna is over its capacity, and no beam overlaps a forbidden direction.
 - Both still hold for every aim, in hundredths of a degree, within the room for error.
+- Each group is consecutive across its beam, also across due north. Whoever stands between two of
+  an antenna's customers is its customer too, or else is out of its range and left out.
 
-**Proved:**
+**Proved,** for calls that return:
 - Comparing directions by cross products gives a consistent order.
 - A customer's bearing lies between the edges for two neighboring hundredths of a degree. That those
-  edges point where they should is tested, for all 36,000.
-- The list of those left out has everyone who isn't served, once each, and nobody else.
+  edges point where they should is tested, for all 36,000, and every rule about bearings rests on it.
+- Given a group's first customer and how far it stretches, the aim for it is safe, no other has more
+  room, and one is found if there is any. That the search asks about the right groups is only tested.
+- The ranks that the search gives to shares compare exactly as the shares do.
+- The list of those left out has everyone who isn't served, once each, and nobody else, and each
+  reason is true. For one who is "cut off", the proof only shows that the antenna faces them, reaches
+  them and isn't full. That another group is in the way is only tested.
+- The report is only given a plan that keeps the rules above. Each antenna's list has just its
+  customers, with their own bearings, and its beam's edges are those of the beam that was checked.
+  These proofs stop at the values, and turning them into text is only tested.
+
+The compiler also ensures that reading, planning and reporting use no clock, random numbers or other
+outside input, so the same file gets the same plan.
 
 **Only tested:**
-- That groups are consecutive, also across due north, and that the three choices above are the best.
-  Small sites with up to eight antennas are compared with a model that tries every assignment and
-  every aim, and larger ones with up to five are compared with a plain search.
-- That reordering up to eight antennas changes neither the number served, the shares nor the rooms.
-- That the search always passes the check, and that each reason for leaving someone out is true.
-- Reading the site, and printing the plan. A script checks large printed plans by trigonometry.
+- That the three choices above are the best, with up to eight antennas. Small sites are compared with
+  a model that tries every assignment and every aim. Larger ones are compared with a plain search: up
+  to 300 customers for five antennas, 200 for six and 60 for eight. The bounds that let the search
+  skip cuts of the ring are compared with every cut that they cover, on sites of up to 100 customers.
+- That reordering up to eight antennas, or turning the site a quarter turn, changes neither the number
+  served, the shares nor the rooms.
+- With nine to twelve antennas, that the plan serves the most in the orders that are tried, and the
+  most in any order unless it says otherwise. On the test sites, those orders lose under 1% of the
+  customers in all. Also that, in those orders, no load can be lowered and no room widened without
+  hurting an antenna that's no better off, or leaving another as badly off.
+- That the search always ends, and always passes the check.
+- Reading the site, and printing the plan. A script checks every printed line by trigonometry, on 600
+  small sites and on a few of up to 100,000 customers.
