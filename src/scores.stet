@@ -88,6 +88,8 @@ proof fn holds_no_more(a: Share, b: Share, capacity: Positive) {
 // Returns a rank for each load of each antenna, up to `limit`. Ranks compare more quickly than
 // shares do.
 fn share_ranks(antennas: [Antenna], limit: Size) -> List<List<Int>> {
+  claim result.size == antennas.size
+  claim every i, ranks in result { ranks.size == min(antennas[i].capacity, limit) + 1 }
   claim every i, ranks in result {
     every load, rank in ranks { rank == rank_of(load, antennas[i].capacity, antennas, limit) }
   }
