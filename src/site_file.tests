@@ -59,3 +59,7 @@ test "a failure names its line" {
   expect parse(concat(["# one\n\n", [0xff]])) fails InvalidLine { number: 3, problem: :not_utf8 }
   expect parse("customer c 1 1") fails NoAntennas {}
 }
+
+test "a comment that ends with a lone CR doesn't hide the forbidden direction after it" {
+  expect problem_with("# the airfield\rforbid 40 50\ncustomer c 1 1") is not none
+}
