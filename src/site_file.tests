@@ -1,3 +1,5 @@
+import random
+
 const antenna_line = "antenna a width 90 range 10 capacity 2"
 
 fn problem_with(lines: Str) -> Problem? {
@@ -62,4 +64,33 @@ test "a failure names its line" {
 
 test "a comment that ends with a lone CR doesn't hide the forbidden direction after it" {
   expect problem_with("# the airfield\rforbid 40 50\ncustomer c 1 1") is not none
+}
+
+// Unicode has these ways to end a line. Only the first two have to be understood.
+const line_endings: List<Text> = [
+  "\n",
+  "\r\n",
+  "\r",
+  "\u{b}",
+  "\u{c}",
+  "\u{85}",
+  "\u{2028}",
+  "\u{2029}",
+]
+
+test "however the lines end, the site is read whole or else refused" (seed: u32) {
+  lines = ["mast 1 2", antenna_line, "", "forbid 40 50", "customer c 3 4", "forbid 9"]
+  var rng = random.new(seed), text = "", is_ordinary = true
+  for line in lines {
+    ending = if rng.below(6) == 0 { rng.below(line_endings.size) } else { rng.below(2) }
+    if ending >= 2 { is_ordinary = false }
+    text.add(line + ["", " # a note", "\t#"][rng.below(3)] + line_endings[ending])
+  }
+
+  site = parse(text) catch _ {
+    expect not is_ordinary
+    return
+  }
+
+  expect site == parse(lines.join("\n"))
 }
