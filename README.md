@@ -33,7 +33,8 @@ An aim is the bearing of the beam's middle. After `±` comes its room for error:
 off by that much either way, and still cover its customers and touch nothing forbidden.
 
 ## The site file
-Each line is one of these, and a word that begins with `#` starts a comment.
+Each line is one of these, and a word that begins with `#` starts a comment. Lines end with LF or
+CR LF, and any other line break inside one is a mistake.
 
 | Line | Meaning |
 |-|-|

@@ -5,6 +5,7 @@ import ./sites { Antenna, Customer, Positive, Site, Width }
 
 pub table Problem | message: LogLine {
   not_utf8        | "the line isn't UTF-8"
+  odd_line_break  | "a line has to end with LF or CR LF"
   unknown_kind    | "expected a line that begins with mast, antenna, forbid or customer"
   bad_mast        | "expected: mast EAST NORTH"
   bad_antenna     | "expected: antenna NAME width DEGREES range DISTANCE capacity CUSTOMERS"
@@ -44,6 +45,7 @@ pub fn parse(input: [u8]) -> Site uses nothing {
 
 fn Reader.add_line(edit self, line: [u8]) {
   text = line.utf8() else fail Problem.not_utf8
+  if text.trim().chars.any(is_line_break) { fail Problem.odd_line_break }
   words = text.words().list()
   comment = words.find_where(word => word.starts_with("#")) else words.size
   match words[..comment] {
@@ -61,6 +63,11 @@ fn Reader.add_line(edit self, line: [u8]) {
     ["customer", ..] => fail Problem.bad_customer
     else => fail Problem.unknown_kind
   }
+}
+
+// An editor may show a new line after one of these, which a comment before it would swallow.
+fn is_line_break(c: Char) -> Bool {
+  c is '\r' | '\u{b}' | '\u{c}' | '\u{85}' | '\u{2028}' | '\u{2029}'
 }
 
 fn Reader.place_mast(edit self, position: Position) {

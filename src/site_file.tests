@@ -63,7 +63,7 @@ test "a failure names its line" {
 }
 
 test "a comment that ends with a lone CR doesn't hide the forbidden direction after it" {
-  expect problem_with("# the airfield\rforbid 40 50\ncustomer c 1 1") is not none
+  expect problem_with("# the airfield\rforbid 40 50\ncustomer c 1 1") == :odd_line_break
 }
 
 // Unicode has these ways to end a line. Only the first two have to be understood.
