@@ -185,3 +185,13 @@ test "a plan that another order beats isn't certain" {
   outcome = make_plan(site)
   expect outcome.plan.served() < plain_best(site).served and not outcome.is_certainly_fullest
 }
+
+// Each antenna reaches one more customer than the one before, so only one order serves them all.
+test "nine antennas serve nine customers who each need their own" {
+  places = ["-2 -7", "-15 -9", "-27 5", "13 -35", "41 -23", "0 57", "-43 51", "49 59", "86 15"]
+  lines = List.filled_by(9, i => {
+    "antenna a{i} width 10 range {10 * (i + 1)} capacity 1\ncustomer c{i} {places[i]}\n"
+  })
+
+  expect plan_for(lines.join("")).served_by == [0, 1, 2, 3, 4, 5, 6, 7, 8]
+}
