@@ -105,6 +105,28 @@ pub fn even_site(seed: u32, antennas: Int, customers: Int) -> Site {
   site
 }
 
+// Each hamlet has an antenna that just suits it, so everyone can be served, but in few orders.
+pub fn hamlet_site(seed: u32, antennas: Int) -> Site {
+  var rng = random.new(seed), site = Site { antennas: [], forbidden: [], customers: [] }
+  for index in 0..antennas {
+    distance = rng.between(1000, 9000)
+    size = rng.between(1, 8)
+    site.antennas.push(Antenna { name: "a{index}", width: 5_00, range: distance + 2, capacity: size })
+    for _ in 0..size {
+      angle = F64(360_00 * index / antennas + rng.below(4_00)).to_radians() / 100.0
+      position = Position {
+        east: (F64(distance) * angle.sin()).to_int(-9000, 9000) else panic("it's within distance"),
+        north: (F64(distance) * angle.cos()).to_int(-9000, 9000) else panic("it's within distance"),
+      }
+
+      site.customers.push(Customer { name: "c{site.customers.size}", position })
+    }
+  }
+
+  rng.shuffle(edit site.antennas)
+  site
+}
+
 // Gives a site only this many kinds of antenna, by copying its first ones over the others.
 pub fn with_kinds(take site: Site, kinds: Int) -> Site {
   for index in kinds..site.antennas.size {

@@ -1,9 +1,12 @@
 import random
 import ./geometry { Position }
-import ./model { Duty, Merit, busy_site, even_site, every_plan, merit_of, random_site, with_kinds }
+import ./model {
+  Duty, Merit, busy_site, even_site, every_plan, hamlet_site, merit_of, random_site, with_kinds,
+}
 import ./orders { Orders }
 import ./plain { plain_best, plain_best_in_order }
 import ./plans { Aim }
+import ./rings { Ring }
 import ./site_file
 
 fn plan_for(text: Str) -> Plan { make_plan(site_file.parse(text)).plan }
@@ -194,4 +197,54 @@ test "nine antennas serve nine customers who each need their own" {
   })
 
   expect plan_for(lines.join("")).served_by == [0, 1, 2, 3, 4, 5, 6, 7, 8]
+}
+
+type PastEight = Int where 9 <= it <= 20
+
+test "no antenna is switched off while it could serve someone" (seed: u32, antennas: PastEight) {
+  site = match seed % 4 {
+    0 => hamlet_site(seed, antennas)
+    1 => random_site(seed, antennas, 30)
+    2 => busy_site(seed, antennas, 30)
+    else => even_site(seed, antennas, 20)
+  }
+
+  expect not wastes_an_antenna(site)
+}
+
+test "nor is any among hamlets, where that happens most easily" {
+  expect not wastes_an_antenna(hamlet_site(u32(each(0..20)), each(9, 12, 20)))
+}
+
+// Says whether an antenna that's off could take someone who's left out, and break no rule.
+fn wastes_an_antenna(site: Site) -> Bool {
+  plan = make_plan(site).plan
+  ring = Ring.of(site)
+  for index, antenna in site.antennas {
+    if plan.load(index) > 0 { continue }
+    for place in 0..ring.lap() {
+      customer = ring.stop(place).customer
+      if plan.served_by[customer] is not none { continue }
+      var fuller = copy plan
+      fuller.aims[index] = ring.best_aim(antenna.width, place, place)
+      fuller.served_by[customer] = index
+      if passes_check(site, fuller) { return true }
+    }
+  }
+
+  false
+}
+
+// No rule promises the best order, so this keeps the loss from growing where order matters most.
+test "where each hamlet needs its own antenna, few are left out, and the plan says so" {
+  (antennas, most_lost) = each((9, 0), (10, 0), (12, 2), (16, 10))
+  var lost = 0
+  for seed in 0..20 {
+    site = hamlet_site(u32(seed), antennas)
+    outcome = make_plan(site)
+    expect outcome.is_certainly_fullest == (outcome.plan.served() == site.customers.size)
+    lost += site.customers.size - outcome.plan.served()
+  }
+
+  expect lost <= most_lost
 }
