@@ -14,6 +14,7 @@
 9. With up to eight antennas, reordering their lines never changes the number served, the sorted
    shares or the sorted rooms.
 10. The same file always gets the same plan.
+11. No antenna is switched off while it could serve someone who's left out between the others' groups.
 
 ## Other rules
 - Every customer is the same load, so a capacity is a number of customers.

@@ -59,8 +59,9 @@ one of them, and always the same one for the same file.
 
 With up to eight antennas, the plan is the best by that order, so reordering the antennas' lines
 never changes the number served, the sorted shares or the sorted rooms. With more than eight, balance
-and room are best effort, and can depend on the order of the lines. It may then also try only some of
-the antennas' orders around the mast, and the plan says so if that could have cost a customer.
+and room are best effort, and can depend on the order of the lines. If there are then too many orders
+of the antennas around the mast to try them all, it moves a few antennas at a time for as long as that
+serves more. That can still miss the best order, and the plan says so if it could have cost a customer.
 
 Six antennas and 600 customers usually take under a tenth of a second, and eight with 2,000 under a
 second. The slowest sites have wide, overlapping beams of different ranges over evenly spread
@@ -102,9 +103,12 @@ outside input, so the same file gets the same plan.
 - That reordering up to eight antennas, or turning the site a quarter turn, changes neither the number
   served, the shares nor the rooms.
 - With nine to twelve antennas, that the plan serves the most in the orders that are tried, and the
-  most in any order unless it says otherwise. On the test sites, those orders lose under 1% of the
-  customers in all. Also that, in those orders, no load can be lowered and no room widened without
-  hurting an antenna that's no better off, or leaving another as badly off.
+  most in any order unless it says otherwise. Also that, in those orders, no load can be lowered and
+  no room widened without hurting an antenna that's no better off, or leaving another as badly off.
+- How many customers the missing orders cost. On the test sites it's under 1% in all with nine to
+  twelve antennas. With sixteen that each suit one hamlet it's about 1% in all, but 10% on one site.
+- With nine to twenty antennas, that none is switched off while it could serve someone who's left out
+  between the others' groups.
 - That the search always ends, and always passes the check.
 - Reading the site, and printing the plan. A script checks every printed line by trigonometry, on 600
   small sites and on a few of up to 100,000 customers.

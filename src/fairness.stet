@@ -2,14 +2,15 @@
 // `balance` and `widen_room` settle ties by the antennas' order, so they can miss the best plan.
 import ./choices { Terms }
 import ./plans { Plan }
-import ./search { Search }
+import ./search { Found, Search }
 import ./sites { Site }
 
 // A plan that serves the most, and the terms that it has been held to so far.
 pub type Draft { pub readonly plan: Plan, cut: Int, terms: List<Terms> }
 
-pub fn Draft.new(search: Search) -> Draft {
-  fullest = search.fullest_plan()
+pub fn Draft.new(search: Search) -> Draft { Draft.of(search, search.fullest_plan()) }
+
+fn Draft.of(search: Search, fullest: Found) -> Draft {
   Draft { plan: fullest.plan, cut: fullest.cut, terms: search.loosest_terms() }
 }
 
@@ -27,8 +28,25 @@ pub fn Draft.make_fairest(edit self, site: Site, search: Search) {
   @plan = search.fairest_plan(@plan.served(), @terms)
 }
 
+// Does what it can for any number of antennas. Evening out the loads may free an antenna or open a
+// gap, so that another order serves more, and then it starts again from there.
+pub fn Draft.make_fairer(edit self, site: Site, edit search: Search) {
+  _ = @serve_more(edit search)
+  loop {
+    @balance(site, search)
+    @widen_room(site, search)
+    if not @serve_more(edit search) { return }
+  }
+}
+
+fn Draft.serve_more(edit self, edit search: Search) -> Bool {
+  fuller = search.fuller_plan(Found { plan: @plan, cut: @cut }) else return false
+  self = Draft.of(search, fuller)
+  true
+}
+
 // Lowers the loads one customer at a time, from the largest share of a capacity down.
-pub fn Draft.balance(edit self, site: Site, search: Search) { @tighten(search, @load_steps(site)) }
+fn Draft.balance(edit self, site: Site, search: Search) { @tighten(search, @load_steps(site)) }
 
 fn Draft.load_steps(self, site: Site) -> List<Step> {
   var steps = List<Step>()
@@ -49,9 +67,7 @@ fn relieves_busier(site: Site, a: Step, b: Step) -> Bool {
 }
 
 // Raises the room for error a tick at a time, from the least up. It keeps the loads as they are.
-pub fn Draft.widen_room(edit self, site: Site, search: Search) {
-  @tighten(search, @room_steps(site))
-}
+fn Draft.widen_room(edit self, site: Site, search: Search) { @tighten(search, @room_steps(site)) }
 
 fn Draft.room_steps(self, site: Site) -> List<Step> {
   var steps = List<Step>()

@@ -3,7 +3,6 @@
 // off.
 import ./choices { Choices }
 import ./model { busy_site, even_site, with_kinds }
-import ./orders { Orders }
 import ./planner { make_plan }
 import ./rings { Ring }
 import ./sweeps { Sweeper }
@@ -13,13 +12,19 @@ fn large_site(seed: u32, antennas: Int) -> Site {
   if seed % 4 == 0 { with_kinds(site, 3) } else { site }
 }
 
-// Sweeps from every cut, in the orders that a search tries whatever its terms.
-fn can_serve(site: Site, terms: [Terms], needed: Int) -> Bool {
+// Returns the orders that a search ends up trying whatever its terms.
+fn chains_tried(site: Site) -> List<List<Size>> {
+  var search = Search.new(site), draft = Draft.new(search)
+  draft.make_fairer(site, edit search)
+  search.orders(List.filled_by(site.antennas.size, i => Terms { max_load: i, min_room: 0 })).chains
+}
+
+// Sweeps from every cut.
+fn can_serve(site: Site, chains: [List<Size>], terms: [Terms], needed: Int) -> Bool {
   ring = Ring.of(site)
-  all_different = List.filled_by(terms.size, i => Terms { max_load: i, min_room: 0 })
   sweeper = Sweeper.new(
     List.filled_by(terms.size, i => Choices.of(ring, site.antennas[i], terms[i])),
-    Orders.of(site.antennas, all_different).chains,
+    chains,
   )
 
   for cut in 0..ring.lap() {
@@ -32,6 +37,7 @@ fn can_serve(site: Site, terms: [Terms], needed: Int) -> Bool {
 test "past eight antennas, no load can be passed to antennas that would still be less busy" {
   site = large_site(u32(each(0..24)), each(9, 11))
   plan = make_plan(site).plan
+  chains = chains_tried(site)
   for helped, antenna in site.antennas {
     load = plan.load(helped)
     if load == 0 { continue }
@@ -41,13 +47,14 @@ test "past eight antennas, no load can be passed to antennas that would still be
       Terms { max_load, min_room: 0 }
     })
 
-    expect not can_serve(site, terms, plan.served())
+    expect not can_serve(site, chains, terms, plan.served())
   }
 }
 
 test "past eight antennas, no room can be widened at the cost of those that would still have more" {
   site = large_site(u32(each(0..24)), each(9, 11))
   plan = make_plan(site).plan
+  chains = chains_tried(site)
   for helped, aim in plan.aims {
     wider = (aim?.room else continue) + 1
     terms = List.filled_by(site.antennas.size, i => {
@@ -55,6 +62,6 @@ test "past eight antennas, no room can be widened at the cost of those that woul
       Terms { max_load: plan.load(i), min_room }
     })
 
-    expect not can_serve(site, terms, plan.served())
+    expect not can_serve(site, chains, terms, plan.served())
   }
 }

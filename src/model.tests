@@ -111,7 +111,13 @@ pub fn hamlet_site(seed: u32, antennas: Int) -> Site {
   for index in 0..antennas {
     distance = rng.between(1000, 9000)
     size = rng.between(1, 8)
-    site.antennas.push(Antenna { name: "a{index}", width: 5_00, range: distance + 2, capacity: size })
+    site.antennas.push(Antenna {
+      name: "a{index}",
+      width: 5_00,
+      range: distance + 2,
+      capacity: size,
+    })
+
     for _ in 0..size {
       angle = F64(360_00 * index / antennas + rng.below(4_00)).to_radians() / 100.0
       position = Position {

@@ -6,6 +6,9 @@ import ./sites { Antenna }
 // A sweep's time and memory grow with its stages. This many allow any eight antennas in any order.
 const max_stages = 256
 
+// Each handful costs a sweep. With more antennas than this, each still gets one.
+const max_handfuls = 200
+
 pub data Orders {
   chains: List<List<Size>>,
   is_complete: Bool,  // Whether every order is as good as one of these.
@@ -26,6 +29,25 @@ pub fn Orders.of(antennas: [Antenna], terms: [Terms]) -> Orders {
   }
 
   Orders { chains, is_complete: false }
+}
+
+// Returns sets of indexes below `count`, which between them have every index. Each is as large as a
+// sweep can afford, with a chain for each of its members and one chain for all the rest.
+pub fn handfuls(count: Size) -> List<List<Size>> {
+  var size = 1
+  while size < count and (2 << size) * (count - size) <= max_stages { size += 1 }
+
+  // Neighbors can trade places, and so can antennas that are farther apart.
+  var sets = Set<List<Size>>()
+  for stride in 1..=min(count / 2, max_handfuls.ceil_div(count)) {
+    for first in 0..count {
+      sets.add(
+        Set.of(List.filled_by(size, i => Size((first + i * stride) % count))).keys().sorted()
+      )
+    }
+  }
+
+  sets.keys()
 }
 
 fn kind_of(antenna: Antenna) -> (Int, Int, Int) { (antenna.width, antenna.range, antenna.capacity) }

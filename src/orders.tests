@@ -14,3 +14,12 @@ test "up to eight different antennas are tried in every order, and no antenna is
   expect orders.is_complete == (count <= 8)
   expect orders.chains.join([]).sorted() == List.filled_by(count, i => Size(i))
 }
+
+test "every antenna is in some handful, and a sweep can afford each where it can afford any" {
+  count = each(9, 10, 12, 40, 128, 300)
+  sets = handfuls(count)
+  expect Set.of(sets.join([])).keys().sorted() == List.filled_by(count, i => Size(i))
+  for set in sets {
+    expect set.size == 1 or (1 << set.size) * (count - set.size + 1) <= max_stages
+  }
+}

@@ -13,13 +13,12 @@ pub data Outcome { plan: Plan, is_certainly_fullest: Bool }
 pub fn make_plan(site: Site) -> Outcome uses nothing {
   claim is_safe(site, result.plan)
 
-  search = Search.new(site)
+  var search = Search.new(site)
   var draft = Draft.new(search)
   if site.antennas.size <= max_antennas {
     draft.make_fairest(site, search)
   } else {
-    draft.balance(site, search)
-    draft.widen_room(site, search)
+    draft.make_fairer(site, edit search)
   }
 
   plan = draft.plan

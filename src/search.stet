@@ -1,16 +1,30 @@
 // Finds the groups that serve the most customers around the whole ring. A ring has no start, so
 // this looks for the best place to cut it, and sweeps one lap from there.
+part reordering
+
 import ./choices { Choices, Terms }
-import ./orders { Orders }
+import ./orders { Orders, handfuls }
 import ./plans { Aim, Plan }
 import ./rings { Ring }
 import ./scores { Score, Scorer, max_antennas }
 import ./sites { Site }
 import ./sweeps { Run, Sweep, Sweeper }
 
-pub type Search { site: read Site, ring: Ring }
+pub type Search {
+  site: read Site,
+  ring: Ring,
+  starts: List<Int>,  // Sorting the antennas by these gives an order that's always tried.
+}
 
-pub fn Search.new(site: Site) -> Search { Search { site, ring: Ring.of(site) } }
+pub fn Search.new(site: Site) -> Search {
+  Search { site, ring: Ring.of(site), starts: List.filled(site.antennas.size, 0) }
+}
+
+pub fn Search.orders(self, terms: [Terms]) -> Orders {
+  var orders = Orders.of(@site.antennas, terms)
+  for edit chain in orders.chains { chain.sort_by(antenna => @starts[antenna]) }
+  orders
+}
 
 // Returns the terms that ask for nothing more than the rules do.
 pub fn Search.loosest_terms(self) -> List<Terms> {
@@ -27,8 +41,7 @@ pub fn Search.fullest_plan(self) -> Found {
 // Says whether `served`, which the fullest plan serves, is known to be the most in any order.
 pub fn Search.is_certainly_most(self, served: Int) -> Bool {
   terms = @loosest_terms()
-  Orders.of(@site.antennas, terms).is_complete
-    or served == min(@ring.lap(), terms.sum(each => each.max_load))
+  @orders(terms).is_complete or served == min(@ring.lap(), terms.sum(each => each.max_load))
 }
 
 // Returns a plan that meets stricter terms and still serves `most`, as the fullest plan does.
@@ -38,7 +51,7 @@ pub fn Search.plan_serving(self, most: Int, terms: [Terms]) -> Found? {
 
 // Does the same for one cut alone, which takes just one sweep.
 pub fn Search.plan_from(self, cut: Int, most: Int, terms: [Terms]) -> Plan? {
-  sweeper = Sweeper.new(@choices(terms), Orders.of(@site.antennas, terms).chains)
+  sweeper = Sweeper.new(@choices(terms), @orders(terms).chains)
   @plan_of(sweeper.runs(try sweeper.sweep(cut, cut + @ring.lap(), most)))
 }
 
@@ -46,7 +59,7 @@ pub fn Search.plan_from(self, cut: Int, most: Int, terms: [Terms]) -> Plan? {
 // plan serves more than `ceiling`.
 fn Search.best_plan(self, terms: [Terms], needed: Int, ceiling: Int) -> Found? {
   choices = @choices(terms)
-  orders = Orders.of(@site.antennas, terms)
+  orders = @orders(terms)
 
   // Moving a plan's cut changes which antenna is first, so if orders are missing, every cut counts.
   cuts = if orders.is_complete { cuts_to_try(choices, @ring.lap()) } else { all_cuts(@ring.lap()) }
@@ -60,7 +73,7 @@ fn Search.best_plan(self, terms: [Terms], needed: Int, ceiling: Int) -> Found? {
 pub fn Search.fairest_plan(self, most: Int, terms: [Terms]) -> Plan {
   choices = @choices(terms)
   cuts = cuts_to_try(choices, @ring.lap())
-  sweeper = Sweeper.new(choices, Orders.of(@site.antennas, terms).chains)
+  sweeper = Sweeper.new(choices, @orders(terms).chains)
   scorer = Scorer.new(@site.antennas, @ring)
   cut = fairest_cut(sweeper, scorer, @ring.lap(), cuts, most)
   sweep = sweeper.sweep(cut, cut + @ring.lap(), most) else panic("this cut was swept before")

@@ -29,7 +29,7 @@ fn sample_terms(seed: u32, search: Search) -> List<Terms> {
 }
 
 fn Search.sweeper(self, terms: [Terms]) -> Sweeper {
-  Sweeper.new(@choices(terms), Orders.of(@site.antennas, terms).chains)
+  Sweeper.new(@choices(terms), @orders(terms).chains)
 }
 
 fn every_lap(sweeper: Sweeper, lap: Int) -> List<Sweep> {
@@ -144,12 +144,13 @@ test "a total that's called certain is the most in any order" (seed: u32, kinds:
 // No rule says how good those orders are, so this keeps them from getting worse than they were.
 test "the orders that are tried lose few customers, and never without saying so" {
   set_time_limit(120s)
-  (antennas, sites, most_lost) = each((9, 60, 3), (10, 60, 7), (12, 20, 7))
+  (antennas, sites, most_lost) = each((9, 60, 1), (10, 60, 4), (12, 20, 4))
   var lost = 0
   for seed in 0..sites {
     site = even_site(u32(seed), antennas, 60)
-    search = Search.new(site)
-    served = search.fullest_plan().plan.served()
+    var search = Search.new(site)
+    found = search.fullest_plan()
+    served = (search.fuller_plan(found) else found).plan.served()
     most = search.most_in_any_order()
     expect served == most or (served < most and not search.is_certainly_most(served))
     lost += most - served

@@ -13,10 +13,19 @@ type Stage { moves: List<Move>, largest_load: Int }
 // The first stage has no antennas, and the last has them all.
 pub type Sweeper { choices: List<Choices>, stages: List<Stage> }
 
+pub fn Sweeper.new(take choices: List<Choices>, chains: [List<Size>]) -> Sweeper {
+  stages = stages_for(choices, chains)
+  Sweeper { choices, stages }
+}
+
+pub fn Sweeper.set_chains(edit self, chains: [List<Size>]) {
+  @stages = stages_for(@choices, chains)
+}
+
 // `chains` holds each antenna once. Those in one chain keep their order, and every way to
 // interleave the chains is tried. So a stage's number has a digit for each chain, which says how
 // many of its antennas the stage has.
-pub fn Sweeper.new(take choices: List<Choices>, chains: [List<Size>]) -> Sweeper {
+fn stages_for(choices: [Choices], chains: [List<Size>]) -> List<Stage> {
   var stages: List<Stage> = [Stage { moves: [], largest_load: 0 }]
   for chain in chains {
     step = stages.size
@@ -32,7 +41,7 @@ pub fn Sweeper.new(take choices: List<Choices>, chains: [List<Size>]) -> Sweeper
     }
   }
 
-  Sweeper { choices, stages }
+  stages
 }
 
 // No plan serves more than this.
