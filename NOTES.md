@@ -1,5 +1,17 @@
 # Notes
 
+## Open questions about the spec
+- **May customers in the very same direction be split between groups in any order?** Taken as no:
+  they go nearest first. That can leave someone out whom the site's mirror image serves. Take a 90°
+  antenna of range 10, a 10° one of range 99, and customers at `0 5`, `0 50` and `5 5`. The far one is
+  left out and the second antenna is off, but with `-5 5` all three are served. Allowing any order
+  would serve them, and needs a new definition of "consecutive" and a new search.
+- **Must six antennas take under a second even if their beams are nearly full circles?** Taken as no.
+  With 600 customers and some beams of 270° or more, a few sites take up to three seconds. A faster
+  inner loop wasn't enough, so it would take better bounds, or a plan that isn't always the best.
+- **Is it enough, past eight antennas, to warn that another order may serve more?** Taken as yes.
+  Trying every order would more than double the time and the memory with each further antenna.
+
 ## Rules that must always hold
 1. Every served customer is inside their antenna's beam, and within its range.
 2. Every customer belongs to exactly one antenna, or is left out with a true reason.

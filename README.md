@@ -45,7 +45,8 @@ CR LF, and any other line break inside one is a mistake.
 
 Bearings are degrees clockwise from due north. Positions, ranges and capacities are whole numbers,
 and a name is one word. The exit code is 0 for a plan, even one that leaves people out, 1 for a
-mistake in the site, 2 for a wrong option or an unreadable file, and 3 if the output was lost.
+mistake in the site, 2 for a wrong option or an unreadable file, and 3 if the output was lost. A
+closed pipe, as with `| head`, ends it quietly with 141.
 
 ## How it chooses
 1. It serves as many customers as consecutive groups can.
@@ -65,9 +66,9 @@ serves more. That can still miss the best order, and the plan says so if it coul
 
 Six antennas and 600 customers usually take under a tenth of a second, and eight with 2,000 under a
 second. The slowest sites have wide, overlapping beams of different ranges over evenly spread
-customers. Those take about a second for six antennas and 600 customers, 20 to 30 seconds or more for
-eight and 2,000, and minutes for four and 100,000. Four identical antennas with a million customers
-took 6 to 15 seconds.
+customers. Those take up to three seconds for six antennas and 600 customers, 20 to 30 seconds or more
+for eight to twelve and 2,000, and minutes for four and 100,000. Four identical antennas with a million
+customers took 6 to 15 seconds.
 
 ## What's proved, checked and tested
 **Checked on every run,** before anything is printed. The check is proved to accept exactly the plans

@@ -1,6 +1,6 @@
 // Makes the plan for a site. It serves as many customers as it can, then evens out the loads, and
 // then leaves as much room for error as it can. With more antennas than a score can describe, those
-// last two are best effort.
+// last two are best effort, and the outcome says whether the first is certain.
 import ./fairness { Draft }
 import ./plans { Plan, is_safe, passes_check }
 import ./scores { max_antennas }
