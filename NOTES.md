@@ -1,18 +1,12 @@
 # Notes
 
 ## Open questions about the spec
-- **May customers in the very same direction be split between groups in any order?** Taken as no:
-  they go nearest first. That can leave someone out whom the site's mirror image serves. Take a 90°
-  antenna of range 10, a 10° one of range 99, and customers at `0 5`, `0 50` and `5 5`. The far one is
-  left out and the second antenna is off, but with `-5 5` all three are served. Allowing any order
-  would serve them, and needs a new definition of "consecutive" and a new search.
-- **Must six antennas take under a second even if their beams are nearly full circles?** Taken as no.
-  With 600 customers and some beams of 270° or more, a few sites take up to three seconds. A faster
-  inner loop wasn't enough, so it would take better bounds, or a plan that isn't always the best.
-- **Is it enough, past eight antennas, to warn that another order may serve more?** Taken as yes.
-  Trying every order would more than double the time and the memory with each further antenna.
+- **Should the swing decide which antenna is turned?** Taken as no. The ticket only shares out the new
+  aims among the antennas that are turned. So of two equal antennas, a plan may turn one a long way
+  and switch off the other, which was nearer. It's one climb either way.
 
 ## Rules that must always hold
+These hold for kept antennas too. "Within the options" means within `--turns` and `--room`.
 1. Every served customer is inside their antenna's beam, and within its range.
 2. Every customer belongs to exactly one antenna, or is left out with a true reason.
 3. No antenna has more customers than its capacity.
@@ -20,13 +14,23 @@
 5. An aim that is off by no more than its room for error still keeps rules 1 and 4.
 6. Every group is consecutive, and customers on either side of due north are neighbors, like any
    others.
-7. No other choice of consecutive groups serves more customers, unless the plan says that it may.
-8. With up to eight antennas, no choice of consecutive groups beats the printed plan, by the order in
-   README.md's "How it chooses": the number served, then the sorted shares, then the sorted rooms.
-9. With up to eight antennas, reordering their lines never changes the number served, the sorted
-   shares or the sorted rooms.
-10. The same file always gets the same plan.
-11. No antenna is switched off while it could serve someone who's left out between the others' groups.
+7. No other choice of consecutive groups within the options serves more customers, unless the plan
+   says that it may.
+8. With up to eight antennas, no choice of consecutive groups within the options beats the printed
+   plan: by the number served, then the fewest turned, then the sorted shares, then the sorted rooms.
+9. With up to eight antennas, reordering their lines never changes the number served, the number
+   turned, the sorted shares or the sorted rooms.
+10. The same file and options always get the same plan.
+11. No antenna is switched off while it could, within the options, serve someone who's left out between
+    the others' groups.
+12. No plan turns more antennas than `--turns` allows, and one that's kept has exactly its mounted
+    bearing.
+13. Every antenna that's on has at least the room that `--room` asks for.
+14. With up to eight antennas and no `--turns`, writing a plan's aims into the site as `aimed`, and
+    running it again with the same `--room`, serves as many and turns none.
+15. A plan that turns anything serves more than `--turns 0` would.
+16. Turned antennas of equal width, range and capacity share out their new aims so as to swing the
+    fewest degrees in all, each the shorter way round.
 
 ## Other rules
 - Every customer is the same load, so a capacity is a number of customers.
@@ -41,7 +45,7 @@
 - A beam's edge is a whole-number direction within 1e-15 radians of its printed bearing, and exactly
   on it at multiples of 45°.
 - Customers in the very same direction are ordered nearest first, and then as in the file. A group
-  can end partway through them.
+  can end partway through them, but they're never split in another order, even if that serves more.
 - A beam covers the whole arc from its group's first customer to its last. Those in between who are
   out of its range are left out, and don't break the group.
 - When there isn't capacity for everyone, balance and room for error decide who is served. Being
@@ -51,4 +55,12 @@
 - A customer's printed bearing is rounded down to a hundredth of a degree. An antenna's customers
   are listed clockwise across its beam, and as in the file where their printed bearings are equal.
 - `forbid 0 360` forbids every direction. Any other arc whose ends meet is a single direction.
+- Switching a mounted antenna off isn't a turn, and nor is aiming one that isn't mounted.
+- "Cut off" is only said of a customer who is at least `--room` inside both edges of that beam. Failing
+  that, "too near its edge" names the first antenna in the file that faces them, reaches them and isn't
+  full. The other reasons take no account of the options.
+- Six antennas and 600 customers take under a second, or under two if they're mounted and up to 120°
+  wide. Beams that are nearly full circles may take longer.
+- Past eight antennas, it's enough to warn that another order may serve more. That warning is only
+  about the number served, so a plan without it may still turn more antennas than it has to.
 - Two antennas can't share a name, and nor can two customers. A site needs at least one antenna.
