@@ -8,6 +8,9 @@ pub const full_turn = 360 * ticks_per_degree
 pub type Tick = Int where 0 <= it < full_turn
 pub type Angle = Int where 0 <= it <= full_turn
 
+// An angle as people write it. Its units are ticks.
+pub type Degrees = Decimal(2)
+
 // The directions from `start` clockwise through `span`. Both ends are included.
 pub data Arc { start: Tick, span: Angle }
 

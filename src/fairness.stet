@@ -73,7 +73,7 @@ fn Draft.room_steps(self, site: Site) -> List<Step> {
   var steps = List<Step>()
   for antenna, terms in @terms {
     if terms.max_load == 0 { continue }
-    for min_room in 1..=site.antennas[antenna].width / 2 {
+    for min_room in terms.min_room + 1..=site.antennas[antenna].width / 2 {
       steps.push(Step { antenna, terms: Terms { ..terms, min_room } })
     }
   }

@@ -1,9 +1,11 @@
-// aim [SITE]
+// aim [--room DEGREES] [SITE]
 //
 // Reads a site from the named file, or from standard input if there's none, and prints its plan.
 import cli
 import io
+import ./compass { Degrees }
 import ./planner
+import ./plans { Limits }
 import ./report
 import ./site_file { InvalidLine, NoAntennas }
 
@@ -13,9 +15,14 @@ import ./site_file { InvalidLine, NoAntennas }
 //   antenna NAME width DEGREES range DISTANCE capacity CUSTOMERS
 //   forbid FROM [TO]
 //   customer NAME EAST NORTH
-data Options { site: cli.FileOrDash? }
+data Options {
+  site: cli.FileOrDash?,
+  room: Room = 0,  // the least room for error of every antenna that's on
+}
 
-Options is cli.Cli { site as "SITE" }
+type Room = Degrees where 0 <= it <= 180
+
+Options is cli.Cli { site as "SITE", room as "--room DEGREES" }
 
 fn main() -> u8 {
   options = cli.read<Options>("aim") catch e { return cli.report(e) }
@@ -30,7 +37,8 @@ fn main() -> u8 {
     }
   }
 
-  text = report.describe(site, planner.make_plan(site))
+  limits = Limits { min_room: options.room.units }
+  text = report.describe(site, planner.make_plan(site, limits), limits)
   io.with_stdout(add => add(text)) catch e {
     return io.report(3, "aim: the output is incomplete: {e}")
   }

@@ -162,6 +162,45 @@ test "shares of different capacities can tie" with scenarios {
   expect_in_either_order(site, plan)
 }
 
+fn expect_plan(arguments: Str, site: Str, plan: Str) {
+  with_tool(() => {
+    expect run_command(arguments, input: site) == CommandResult { stdout: "{plan}\n" }
+  })
+}
+
+test "a customer is left out if serving them would leave too little room" with scenarios {
+  site = """
+    antenna solo width 60.0 range 50 capacity 5
+    forbid 40.00 50.00
+    customer ash -3 9
+    customer birch 1 9
+    customer cedar 6 9
+    """
+  plan = """
+    Serving 2 of 3 customers.
+
+    solo: aim 353.17° ± 16.82°, beam 323.17° to 23.17°, load 2 of 5
+      ash at 341.56°
+      birch at 6.34°
+
+    Left out:
+      cedar: outside every beam
+    """
+  expect_plan("--room {each("4", "16.82")}", site, plan)
+}
+
+test "a room is from 0 to 180 degrees, in hundredths" with scenarios {
+  with_tool(() => {
+    expect run_command("farm --room 0") == CommandResult { stdout: farm_plan }
+    expect run_command("farm --room 180").stdout.starts_with("Serving 0 of 5")
+    expect run_command("--help").stdout.contains("--room DEGREES")
+    for room in ["1.234", "-0.01", "180.01", "wide", "1e3", ""] {
+      refusal = run_command("farm --room {room}")
+      expect refusal.exit_code == 2 and refusal.stdout == "" and refusal.stderr.contains("--room")
+    }
+  })
+}
+
 test "says so when another order of the antennas might serve more" with scenarios {
   lines = List.filled_by(10, i => "customer c{i} {i} 9\n")
     + List.filled_by(9, i => "antenna a{i} width 1 range {90 + i} capacity 2\n")

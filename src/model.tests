@@ -3,6 +3,7 @@
 import random
 import ./compass { Arc }
 import ./geometry { Position }
+import ./plans { Limits }
 import ./sites { Antenna, Customer, Site }
 
 // What one antenna does in a plan. An antenna with no load has no room.
@@ -133,6 +134,12 @@ pub fn hamlet_site(seed: u32, antennas: Int) -> Site {
   site
 }
 
+// Some of these rooms are exactly half a width, or all that an antenna can have beside an arc.
+pub fn random_limits(seed: u32) -> Limits {
+  var rng = random.new(~seed)
+  Limits { min_room: [0, 0, 0, 1, 5, 2_00, 10_00, 15_00, 22_50, 45_00][rng.below(10)] }
+}
+
 // Gives a site only this many kinds of antenna, by copying its first ones over the others.
 pub fn with_kinds(take site: Site, kinds: Int) -> Site {
   for index in kinds..site.antennas.size {
@@ -179,8 +186,8 @@ pub fn room_for(site: Site, width: Int, from: F64, to: F64) -> Int? {
   if aims == 0 { none } else { (aims - 1) / 2 }
 }
 
-// Returns the antennas' duties in every plan that has consecutive groups.
-pub fn every_plan(site: Site) -> Set<List<Duty>> {
+// Returns the antennas' duties in every plan that has consecutive groups, and is within the limits.
+pub fn every_plan(site: Site, limits: Limits) -> Set<List<Duty>> {
   positions = clockwise_order(site).map(i => site.customers[i].position)
   count = positions.size
   var rooms = Map<(Int, Int, Int), Int?>()
@@ -203,7 +210,8 @@ pub fn every_plan(site: Site) -> Set<List<Duty>> {
       duties.push(duty_of(index, antenna, positions, servers, rooms) else break)
     }
 
-    if duties.size == site.antennas.size { plans.add(duties) }
+    if duties.size < site.antennas.size { continue }
+    if duties.all(duty => duty.load == 0 or duty.room >= limits.min_room) { plans.add(duties) }
   }
 
   plans

@@ -1,15 +1,16 @@
 // A plain search, for sites that are too large for the model. It tries every group after every set
 // of antennas, with no bounds. It shares only the ring with the program.
 import ./model { Merit }
+import ./plans { Limits }
 import ./rings { Ring }
 import ./sites { Site }
 
 const max_antennas = 10
 
 // Returns the merit of the best plan.
-pub fn plain_best(site: Site) -> Merit {
+pub fn plain_best(site: Site, limits: Limits = Limits {}) -> Merit {
   ring = Ring.of(site)
-  groups = groups_of(site, ring)
+  groups = groups_of(site, ring, limits.min_room)
 
   // No group is long enough to span all of these cuts, so every plan has a break at one.
   cuts = groups.join([]).join([]).map(group => group.length).max() else 0
@@ -46,12 +47,13 @@ data Group { length: Int, load: Int, share: F64, room: Int }
 // For each antenna and each place, the groups that start there, shortest first.
 type Groups = List<List<List<Group>>>
 
-fn groups_of(site: Site, ring: Ring) -> Groups {
+fn groups_of(site: Site, ring: Ring, min_room: Int = 0) -> Groups {
   site.antennas.map(antenna => List.filled_by(ring.lap(), start => {
     var groups = List<Group>()
     if not antenna.reaches(ring.stop(start).position) { return groups }
     for last in start..start + ring.lap() {
       aim = ring.best_aim(antenna.width, start, last) else break
+      if aim.room < min_room { break }
       if not antenna.reaches(ring.stop(last).position) { continue }
       load = groups.size + 1
       if load > antenna.capacity { break }

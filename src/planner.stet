@@ -2,7 +2,7 @@
 // then leaves as much room for error as it can. With more antennas than a score can describe, those
 // last two are best effort, and the outcome says whether the first is certain.
 import ./fairness { Draft }
-import ./plans { Plan, is_safe, passes_check }
+import ./plans { Limits, Plan, is_safe, is_within, passes_check, passes_limits_check }
 import ./scores { max_antennas }
 import ./search { Search }
 import ./sites { Site }
@@ -10,10 +10,11 @@ import ./sites { Site }
 pub data Outcome { plan: Plan, is_certainly_fullest: Bool }
 
 // With no clock, random numbers or other port, the same site always gets the same plan.
-pub fn make_plan(site: Site) -> Outcome uses nothing {
+pub fn make_plan(site: Site, limits: Limits = Limits {}) -> Outcome uses nothing {
   claim is_safe(site, result.plan)
+  claim is_within(limits, result.plan)
 
-  var search = Search.new(site)
+  var search = Search.new(site, limits)
   var draft = Draft.new(search)
   if site.antennas.size <= max_antennas {
     draft.make_fairest(site, search)
@@ -23,5 +24,6 @@ pub fn make_plan(site: Site) -> Outcome uses nothing {
 
   plan = draft.plan
   if not passes_check(site, plan) { panic("the search made a plan that breaks the rules") }
+  if not passes_limits_check(limits, plan) { panic("the search made a plan beyond the limits") }
   Outcome { plan, is_certainly_fullest: search.is_certainly_most(plan.served()) }
 }

@@ -1,7 +1,8 @@
 import random
 import ./geometry { Position }
 import ./model {
-  Duty, Merit, busy_site, even_site, every_plan, hamlet_site, merit_of, random_site, with_kinds,
+  Duty, Merit, busy_site, even_site, every_plan, hamlet_site, merit_of, random_limits, random_site,
+  with_kinds,
 }
 import ./plain { plain_best, plain_best_in_order }
 import ./plans { Aim }
@@ -24,18 +25,24 @@ test "nor is any with four antennas" { expect_best(random_site(u32(each(0..60)),
 
 test "nor is any with up to eight" { expect_best(random_site(u32(each(0..6)), each(5..=8), 4)) }
 
-fn expect_best(site: Site) {
-  ours = make_plan(site).plan.duties()
-  plans = every_plan(site)
+test "nor is any within the limits" (seed: u32, antennas: AntennaCount) {
+  expect_best(random_site(seed, antennas, 6), random_limits(seed))
+}
+
+fn expect_best(site: Site, limits: Limits = Limits {}) {
+  ours = make_plan(site, limits).plan.duties()
+  plans = every_plan(site, limits)
   expect plans.has(ours)
   merit = merit_of(site, ours)
   for other in plans { expect not merit_of(site, other).beats(merit) }
 
   // This holds the plain search to the model too, since larger sites rely on it.
-  expect plain_best(site) == merit
+  expect plain_best(site, limits) == merit
 }
 
-fn merit_for(site: Site) -> Merit { merit_of(site, make_plan(site).plan.duties()) }
+fn merit_for(site: Site, limits: Limits = Limits {}) -> Merit {
+  merit_of(site, make_plan(site, limits).plan.duties())
+}
 
 type UpToEight = Int where 1 <= it <= 8
 

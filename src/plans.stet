@@ -12,6 +12,9 @@ pub data Plan {
   served_by: List<Size?>,  // One for each customer, so that nobody can have two antennas.
 }
 
+// What the options ask of a plan, beyond the rules.
+pub data Limits { min_room: Angle = 0 }
+
 pub fn Plan.load(self, antenna: Size) -> Size { @served_by.count(server => server == antenna) }
 
 pub fn Plan.served(self) -> Size { @served_by.count(server => server is not none) }
@@ -95,6 +98,18 @@ pub fn passes_check(site: Site, plan: Plan) -> Bool {
   true
 }
 
+pub spec fn is_within(limits: Limits, plan: Plan) -> Bool {
+  every each in plan.aims {
+    if each is some(aim) { aim.room >= limits.min_room }
+  }
+}
+
+pub fn passes_limits_check(limits: Limits, plan: Plan) -> Bool {
+  claim result == is_within(limits, plan)
+
+  not plan.aims.any(each => each is some(aim) and aim.room < limits.min_room)
+}
+
 fn serves(antenna: Antenna, aim: Aim, position: Position) -> Bool {
   claim result == always_serves(antenna, aim, position)
 
@@ -104,7 +119,7 @@ fn serves(antenna: Antenna, aim: Aim, position: Position) -> Bool {
 }
 
 // What's covered whatever the error is the beam with the room taken off each side.
-fn covers(width: Width, aim: Aim, bearing: Bearing) -> Bool {
+pub fn covers(width: Width, aim: Aim, bearing: Bearing) -> Bool {
   claim result == always_covers(width, aim, bearing)
 
   // The worst errors are those that turn the beam's back toward the customer.

@@ -84,3 +84,9 @@ test "in one direction, a group is consecutive by distance, and then as in the f
   expect passes_with_two(0, ["0 1", "0 1", "0 1"], [0, 0, 1])
   expect not passes_with_two(0, ["0 1", "0 1", "0 1"], [0, 1, 0])
 }
+
+test "the check of the limits refuses an antenna that's on with too little room" {
+  plan = Plan { aims: [none, centered], served_by: [1] }
+  expect passes_limits_check(Limits { min_room: 7_50 }, plan)
+  expect not passes_limits_check(Limits { min_room: 7_51 }, plan)
+}

@@ -1,4 +1,4 @@
-import ./model { angle_of, clockwise_order, random_site, room_for, squared }
+import ./model { angle_of, clockwise_order, random_limits, random_site, room_for, squared }
 import ./planner { make_plan }
 import ./site_file
 
@@ -44,15 +44,25 @@ test "every reason is true where only some orders of the antennas are tried" {
   expect_true_reasons(random_site(u32(each(0..40)), 11, 40))
 }
 
-fn expect_true_reasons(site: Site) {
-  plan = make_plan(site).plan
-  for entry in left_out(site, plan) {
+test "every reason is true within any limits" (seed: u32, antennas: AntennaCount) {
+  expect_true_reasons(random_site(seed, antennas, 14), random_limits(seed))
+}
+
+fn expect_true_reasons(site: Site, limits: Limits = Limits {}) {
+  plan = make_plan(site, limits).plan
+  for entry in left_out(site, plan, limits) {
     position = site.customers[entry.customer].position
     angle = angle_of(position)
     indexes = List.filled_by(site.antennas.size, i => Size(i))
     reaching = indexes.filter(i => squared(position) <= site.antennas[i].range.pow(2))
     facing = indexes.filter(i => turn_into_beam(site, plan, i, angle) is not none)
     able = facing.filter(i => reaching.has(i))
+    spare = able.filter(i => plan.load(i) < site.antennas[i].capacity)
+    well_inside = spare.filter(i => {
+      turn_into_beam(site, plan, i, angle) is some(turn)
+        and F64(limits.min_room) <= turn <= F64(site.antennas[i].width - limits.min_room)
+    })
+
     expect match entry.reason {
       :at_mast => squared(position) == 0
       :out_of_range => reaching.is_empty()
@@ -61,7 +71,8 @@ fn expect_true_reasons(site: Site) {
       :gap_too_narrow => reaching.all(
         i => room_for(site, site.antennas[i].width, angle, angle) is none
       ) and reaching.all(i => gap_around(site, angle) < F64(site.antennas[i].width) + 1.5)
-      :cut_off_from(i) => able.has(i) and is_cut_off(site, plan, i, entry.customer)
+      :cut_off_from(i) => well_inside.has(i) and is_cut_off(site, plan, i, entry.customer)
+      :near_edge(i) => well_inside.is_empty() and spare.first() == i
       :full(i) => able.has(i) and able.all(j => plan.load(j) == site.antennas[j].capacity)
       :beyond(i) => facing.has(i) and able.is_empty()
       :outside_beams => facing.is_empty()

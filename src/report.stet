@@ -1,11 +1,11 @@
 // Writes a plan for people to read.
 import ./compass { Arc, Tick, clockwise, in_degrees }
 import ./planner { Outcome }
-import ./plans { Aim, Plan, beam, is_safe }
+import ./plans { Aim, Limits, Plan, beam, is_safe }
 import ./reasons { Reason, left_out }
 import ./sites { Site }
 
-pub fn describe(site: Site, outcome: Outcome) -> Text uses nothing {
+pub fn describe(site: Site, outcome: Outcome, limits: Limits = Limits {}) -> Text uses nothing {
   proved require is_safe(site, outcome.plan)
 
   plan = outcome.plan
@@ -26,7 +26,7 @@ pub fn describe(site: Site, outcome: Outcome) -> Text uses nothing {
     )
   }
 
-  entries = left_out(site, plan)
+  entries = left_out(site, plan, limits)
   if not entries.is_empty() { text.add("\nLeft out:\n") }
   for entry in entries {
     text.add("  {site.customers[entry.customer].name}: {describe_reason(site, entry.reason)}\n")
@@ -88,6 +88,7 @@ fn describe_reason(site: Site, reason: Reason) -> Text {
     :gap_too_narrow => "no antenna in range fits between the forbidden directions on either side"
     :cut_off_from(i) =>
       "in the beam of {site.antennas[i].name}, but cut off from its group by another"
+    :near_edge(i) => "in the beam of {site.antennas[i].name}, but too near its edge"
     :full(i) => "in the beam of {site.antennas[i].name}, which is full"
     :beyond(i) => "in the direction of {site.antennas[i].name}, but out of its range"
     :outside_beams => "outside every beam"

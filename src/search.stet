@@ -4,7 +4,7 @@ part reordering
 
 import ./choices { Choices, Terms }
 import ./orders { Orders, handfuls }
-import ./plans { Aim, Plan }
+import ./plans { Aim, Limits, Plan }
 import ./rings { Ring }
 import ./scores { Score, Scorer, max_antennas }
 import ./sites { Site }
@@ -13,11 +13,12 @@ import ./sweeps { Run, Sweep, Sweeper }
 pub type Search {
   site: read Site,
   ring: Ring,
+  limits: Limits,
   starts: List<Int>,  // Sorting the antennas by these gives an order that's always tried.
 }
 
-pub fn Search.new(site: Site) -> Search {
-  Search { site, ring: Ring.of(site), starts: List.filled(site.antennas.size, 0) }
+pub fn Search.new(site: Site, limits: Limits = Limits {}) -> Search {
+  Search { site, ring: Ring.of(site), limits, starts: List.filled(site.antennas.size, 0) }
 }
 
 pub fn Search.orders(self, terms: [Terms]) -> Orders {
@@ -26,9 +27,12 @@ pub fn Search.orders(self, terms: [Terms]) -> Orders {
   orders
 }
 
-// Returns the terms that ask for nothing more than the rules do.
+// Returns the terms that ask for nothing more than the rules and the limits do.
 pub fn Search.loosest_terms(self) -> List<Terms> {
-  @site.antennas.map(antenna => Terms { max_load: min(antenna.capacity, @ring.lap()), min_room: 0 })
+  @site.antennas.map(antenna => Terms {
+    max_load: min(antenna.capacity, @ring.lap()),
+    min_room: @limits.min_room,
+  })
 }
 
 // A plan, and the cut that its lap begins at.

@@ -1,5 +1,5 @@
 // Reads a site from the text format that README.md describes.
-import ./compass { Angle, Arc, clockwise, direction, full_turn, ticks_per_degree }
+import ./compass { Angle, Arc, Degrees, clockwise, direction, full_turn, ticks_per_degree }
 import ./geometry { Coordinate, Position }
 import ./sites { Antenna, Customer, Positive, Site, Width }
 
@@ -136,7 +136,5 @@ fn parse_width(word: Str) -> Width? {
   angle = try parse_angle(word)
   if angle % (ticks_per_degree / 10) == 0 { Width.of(angle) } else { none }
 }
-
-type Degrees = Decimal(2)  // Its units are ticks.
 
 fn parse_angle(word: Str) -> Angle? { Angle.of((try Degrees.read(word)).units) }
