@@ -12,9 +12,11 @@ import ./site_file { InvalidLine, NoAntennas }
 // Aims a mast's sector antennas at its customers. SITE, or else standard input, has these lines:
 //
 //   mast EAST NORTH
-//   antenna NAME width DEGREES range DISTANCE capacity CUSTOMERS
+//   antenna NAME width DEGREES range DISTANCE capacity CUSTOMERS [aimed BEARING]
 //   forbid FROM [TO]
 //   customer NAME EAST NORTH
+//
+// An antenna that's `aimed` is mounted, and points at that bearing today.
 data Options {
   site: cli.FileOrDash?,
   room: Room = 0,  // the least room for error of every antenna that's on

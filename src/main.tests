@@ -214,6 +214,12 @@ test "a mistake in the site exits with 1, and prints no plan" with scenarios {
   with_tool(() => {
     expect run_command("", input: "{farm}\nmast 1")
       == CommandResult { exit_code: 1, stderr: "aim: line 10: expected: mast EAST NORTH\n" }
+    expect run_command("", input: "{farm}\nantenna a width 90 range 50 capacity 4 aimed 360.01")
+      == CommandResult {
+        exit_code: 1,
+        stderr: "aim: line 10: a bearing must be from 0 to 360 degrees, with at most two decimal places\n",
+      }
+
     expect run_command("", input: "")
       == CommandResult { exit_code: 1, stderr: "aim: the site has no antennas\n" }
   })
@@ -225,6 +231,7 @@ test "a missing file or a wrong option exits with 2" with scenarios {
       == CommandResult { exit_code: 2, stderr: "aim: \"x\": no such file or folder\n" }
     expect run_command("--fast").exit_code == 2
     expect run_command("--help").stdout.contains("customer NAME EAST NORTH")
+    expect run_command("--help").stdout.contains("[aimed BEARING]")
   })
 }
 

@@ -19,6 +19,21 @@ pub fn Plan.load(self, antenna: Size) -> Size { @served_by.count(server => serve
 
 pub fn Plan.served(self) -> Size { @served_by.count(server => server is not none) }
 
+// An antenna that's off or isn't mounted is never turned. Any other is kept at exactly its bearing,
+// or else it's turned.
+pub fn is_turned(antenna: Antenna, aim: Aim?) -> Bool {
+  antenna.aimed is some(today) and aim is some(planned) and planned.bearing != today
+}
+
+pub fn Plan.turns(self, site: Site) -> Size {
+  var turns = 0
+  for index, antenna in site.antennas {
+    if is_turned(antenna, @aims[index]) { turns += 1 }
+  }
+
+  turns
+}
+
 pub fn beam(width: Width, middle: Int) -> Arc {
   // These are the edges that are printed, and they enclose just what the rules call the beam.
   claim every tick: Tick { result.has(tick) == is_in_beam(width, middle, tick) }
@@ -137,7 +152,7 @@ pub fn covers(width: Width, aim: Aim, bearing: Bearing) -> Bool {
 }
 
 // What some error could sweep is the beam with the room added to each side.
-fn avoids(width: Width, aim: Aim, forbidden: Arc) -> Bool {
+pub fn avoids(width: Width, aim: Aim, forbidden: Arc) -> Bool {
   claim result == always_avoids(width, aim, forbidden)
 
   // The worst errors are those that turn the beam toward either end of the arc.

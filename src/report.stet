@@ -1,9 +1,9 @@
 // Writes a plan for people to read.
 import ./compass { Arc, Tick, clockwise, in_degrees }
 import ./planner { Outcome }
-import ./plans { Aim, Limits, Plan, beam, is_safe }
+import ./plans { Aim, Limits, Plan, always_avoids, avoids, beam, is_safe }
 import ./reasons { Reason, left_out }
-import ./sites { Site }
+import ./sites { Antenna, Site }
 
 pub fn describe(site: Site, outcome: Outcome, limits: Limits = Limits {}) -> Text uses nothing {
   proved require is_safe(site, outcome.plan)
@@ -11,6 +11,11 @@ pub fn describe(site: Site, outcome: Outcome, limits: Limits = Limits {}) -> Tex
   plan = outcome.plan
   customers = if site.customers.size == 1 { "customer" } else { "customers" }
   var text = "Serving {plan.served()} of {site.customers.size} {customers}.\n"
+  if site.mounted() > 0 {
+    antennas = if site.mounted() == 1 { "antenna" } else { "antennas" }
+    text.add("Turning {plan.turns(site)} of {site.mounted()} mounted {antennas}.\n")
+  }
+
   if not outcome.is_certainly_fullest {
     text.add("There are too many kinds of antenna to try every order, so another may serve more.\n")
   }
@@ -20,6 +25,8 @@ pub fn describe(site: Site, outcome: Outcome, limits: Limits = Limits {}) -> Tex
     text.add(
       if plan.aims[index] is some(aim) {
         describe_beam(site, plan, index, aim)
+      } else if is_mounted_badly(site, antenna, limits) {
+        "switch off, not clear of forbidden directions\n"
       } else {
         "switch off, no customers\n"
       }
@@ -35,13 +42,28 @@ pub fn describe(site: Site, outcome: Outcome, limits: Limits = Limits {}) -> Tex
   text
 }
 
+fn is_mounted_badly(site: Site, antenna: Antenna, limits: Limits) -> Bool {
+  claim result
+    == (antenna.aimed is some(bearing) and any arc in site.forbidden {
+      not always_avoids(antenna.width, Aim { bearing, room: limits.min_room }, arc)
+    })
+
+  aim = Aim { bearing: antenna.aimed else return false, room: limits.min_room }
+  not site.forbidden.all(arc => avoids(antenna.width, aim, arc))
+}
+
 fn describe_beam(site: Site, plan: Plan, index: Size, aim: Aim) -> Text {
   antenna = site.antennas[index]
   arc = beam(antenna.width, aim.bearing)
   "aim {in_degrees(aim.bearing)} ± {in_degrees(aim.room)}, "
     + "beam {in_degrees(arc.start)} to {in_degrees(arc.end())}, "
-    + "load {plan.load(index)} of {antenna.capacity}\n"
+    + "load {plan.load(index)} of {antenna.capacity}{describe_work(antenna, aim)}\n"
     + describe_group(site, plan, index, arc)
+}
+
+fn describe_work(antenna: Antenna, aim: Aim) -> Text {
+  today = antenna.aimed else return ""
+  if aim.bearing == today { ", keep as mounted" } else { ", turn from {in_degrees(today)}" }
 }
 
 fn describe_group(site: Site, plan: Plan, antenna: Size, arc: Arc) -> Text {

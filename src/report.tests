@@ -39,3 +39,37 @@ test "explains one who is too near a forbidden direction for any beam's edge to 
     == "  w: less than 0.01° from a forbidden direction\n"
       + "  e: less than 0.01° from a forbidden direction\n"
 }
+
+fn plan_lines(text: Str, limits: Limits = Limits {}) -> List<Text> {
+  site = site_file.parse(text)
+  describe(site, make_plan(site, limits), limits).lines().map(line => copy line)
+}
+
+test "says whether a mounted antenna is kept or turned" {
+  (aimed, turns, work) = each(("90", 0, "keep as mounted"), ("360", 1, "turn from 0.00°"))
+  expect plan_lines("antenna a width 30 range 9 capacity 2 aimed {aimed}\ncustomer c 1 0")[1..4]
+    == [
+      "Turning {turns} of 1 mounted antenna.",
+      "",
+      "a: aim 90.00° ± 15.00°, beam 75.00° to 105.00°, load 1 of 2, {work}",
+    ]
+}
+
+test "says if one that's off is mounted too near a forbidden direction" {
+  (forbid, min_room, reason) = each(
+    ("forbid 15.01 344.99", 0, "no customers"),
+    ("forbid 15", 0, "not clear of forbidden directions"),
+    ("forbid 300 343", 1_99, "no customers"),
+    ("forbid 300 343", 2_00, "not clear of forbidden directions"),
+    ("forbid 180", 180_00, "not clear of forbidden directions"),
+    ("", 180_00, "no customers"),
+  )
+  antennas = "antenna a width 30 range 9 capacity 2 aimed 0\nantenna b width 30 range 9 capacity 2"
+  expect plan_lines("{antennas}\n{forbid}", Limits { min_room })[1..] == [
+    "Turning 0 of 1 mounted antenna.",
+    "",
+    "a: switch off, {reason}",
+    "",
+    "b: switch off, no customers",
+  ]
+}

@@ -8,7 +8,7 @@ pub table Problem | message: LogLine {
   odd_line_break  | "a line has to end with LF or CR LF"
   unknown_kind    | "expected a line that begins with mast, antenna, forbid or customer"
   bad_mast        | "expected: mast EAST NORTH"
-  bad_antenna     | "expected: antenna NAME width DEGREES range DISTANCE capacity CUSTOMERS"
+  bad_antenna     | "expected: antenna NAME width DEGREES range DISTANCE capacity CUSTOMERS [aimed BEARING]"
   bad_forbid      | "expected: forbid BEARING, or forbid FROM TO"
   bad_customer    | "expected: customer NAME EAST NORTH"
   bad_name        | "a name can't have control characters"
@@ -54,6 +54,11 @@ fn Reader.add_line(edit self, line: [u8]) {
     ["mast", ..] => fail Problem.bad_mast
     ["antenna", name, "width", width, "range", range, "capacity", capacity] => {
       @add_antenna(parse_antenna(name, width, range, capacity))
+    }
+    ["antenna", name, "width", width, "range", range, "capacity", capacity, "aimed", bearing] => {
+      antenna = parse_antenna(name, width, range, capacity)
+      aimed = direction(parse_angle(bearing) else fail Problem.bad_bearing)
+      @add_antenna(Antenna { ..antenna, aimed })
     }
     ["antenna", ..] => fail Problem.bad_antenna
     ["forbid", bearing] => @site.forbidden.push(parse_arc(bearing, bearing))

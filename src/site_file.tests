@@ -52,6 +52,18 @@ test "a bearing that's out of range or too fine is refused" {
   expect problem_with("forbid {each("-1", "360.01", "1.005", "north", "1 1e99")}") == :bad_bearing
 }
 
+test "an antenna can be mounted, at a bearing that's written as a forbidden one is" {
+  (word, tick) = each(("0", 0), ("70.5", 70_50), ("359.99", 359_99), ("360", 0))
+  expect parse("{antenna_line} aimed {word} # since May").antennas[0].aimed == tick
+  expect parse("{antenna_line} # aimed {word}").antennas[0].aimed is none
+}
+
+test "a mounted antenna needs just one good bearing" {
+  line = "antenna b width 90 range 1 capacity 1"
+  expect problem_with("{line} aimed {each("-1", "360.01", "1.005", "north")}") == :bad_bearing
+  expect problem_with("{line} {each("aimed", "aimed 1 2", "aim 1", "1")}") == :bad_antenna
+}
+
 test "a coordinate is a whole number that fits" {
   east = each("1.5", "9223372036854775808", "-9223372036854775808")
   expect problem_with("customer c {east} 0") == :bad_coordinate
