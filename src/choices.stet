@@ -1,5 +1,5 @@
 // The groups that one antenna may serve. A group is everyone in its range within one run of places.
-import ./compass { Angle }
+import ./compass { Angle, Tick }
 import ./rings { Ring }
 import ./sites { Antenna }
 
@@ -10,9 +10,10 @@ pub type Choices {
   pub readonly in_range_before: List<Int>,  // For each place, a count of those that come before it.
   pub readonly earliest_start: List<Int>,   // For each end, where the longest run up to it starts.
   pub readonly largest_load: Int,
+  pub readonly kept_at: Tick?,  // The bearing that it has to keep, if any.
 }
 
-pub fn Choices.of(ring: Ring, antenna: Antenna, terms: Terms) -> Choices {
+pub fn Choices.of(ring: Ring, antenna: Antenna, terms: Terms, kept_at: Tick? = none) -> Choices {
   var in_range_before: List<Int> = [0], earliest_start: List<Int> = [0]
   var in_range = 0, start = 0, largest_load = 0
   for last in 0..2 * ring.lap() {
@@ -22,7 +23,7 @@ pub fn Choices.of(ring: Ring, antenna: Antenna, terms: Terms) -> Choices {
     // Any part of a run that meets the terms meets them too, so the start never moves back.
     while start <= last {
       meets_terms = in_range - in_range_before[start] <= terms.max_load
-        and ring.best_aim(antenna.width, start, last) is some(aim)
+        and ring.best_aim(antenna.width, start, last, kept_at) is some(aim)
         and aim.room >= terms.min_room
       if meets_terms { break }
       start += 1
@@ -32,7 +33,7 @@ pub fn Choices.of(ring: Ring, antenna: Antenna, terms: Terms) -> Choices {
     largest_load = max(largest_load, in_range - in_range_before[start])
   }
 
-  Choices { in_range_before, earliest_start, largest_load }
+  Choices { in_range_before, earliest_start, largest_load, kept_at }
 }
 
 // A run includes its start, and not its end.

@@ -38,7 +38,7 @@ pub fn Sweeper.best_ending(self, sweep: Sweep, scorer: Scorer) -> Frozen<Ending>
     }
 
     for move in @stages[stage].moves {
-      choices = @choices[move.antenna]
+      choices = @choices_for(move)
       before = sweep.rows[move.from]
       link = Link { antenna: move.antenna, choices, scorer, before, after: row, endings }
       link.extend(edit unvisited[move.from], places)
@@ -105,7 +105,7 @@ fn Link.pair(self, edit earlier: Endings, starts: [Int], ends: [Int]) {
   }
 
   if least == 0 and best is some(score) and improves_on(earlier[start - @before.first], score) {
-    run = Run { antenna: @antenna, start, end: ends[chosen] }
+    run = Run { antenna: @antenna, start, end: ends[chosen], kept_at: @choices.kept_at }
     earlier[start - @before.first] = Frozen.of(Ending { score, next: (run, @ending(run.end)) })
   }
 
@@ -119,7 +119,14 @@ fn Link.shortfall(self, start: Int, end: Int) -> Int {
 }
 
 fn Link.score(self, start: Int, end: Int) -> Score {
-  @scorer.add(@ending(end).score, @antenna, @choices.load(start, end), start, end - 1)
+  @scorer.add(
+    @ending(end).score,
+    @antenna,
+    @choices.load(start, end),
+    start,
+    end - 1,
+    @choices.kept_at,
+  )
 }
 
 fn Link.ending(self, place: Int) -> read Frozen<Ending> {

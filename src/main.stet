@@ -1,11 +1,11 @@
-// aim [--room DEGREES] [SITE]
+// aim [--turns N] [--room DEGREES] [SITE]
 //
 // Reads a site from the named file, or from standard input if there's none, and prints its plan.
 import cli
 import io
 import ./compass { Degrees }
 import ./planner
-import ./plans { Limits }
+import ./plans { Limits, Turns }
 import ./report
 import ./site_file { InvalidLine, NoAntennas }
 
@@ -19,12 +19,15 @@ import ./site_file { InvalidLine, NoAntennas }
 // An antenna that's `aimed` is mounted, and points at that bearing today.
 data Options {
   site: cli.FileOrDash?,
+  turns: Turns?,   // turn at most N mounted antennas (no limit by default)
   room: Room = 0,  // the least room for error of every antenna that's on
 }
 
 type Room = Degrees where 0 <= it <= 180
 
-Options is cli.Cli { site as "SITE", room as "--room DEGREES" }
+Options is cli.Cli {
+  site as "SITE", turns as "--turns N", room as "--room DEGREES"
+}
 
 fn main() -> u8 {
   options = cli.read<Options>("aim") catch e { return cli.report(e) }
@@ -39,7 +42,7 @@ fn main() -> u8 {
     }
   }
 
-  limits = Limits { min_room: options.room.units }
+  limits = Limits { max_turns: options.turns, min_room: options.room.units }
   text = report.describe(site, planner.make_plan(site, limits), limits)
   io.with_stdout(add => add(text)) catch e {
     return io.report(3, "aim: the output is incomplete: {e}")

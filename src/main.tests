@@ -201,6 +201,110 @@ test "a room is from 0 to 180 degrees, in hundredths" with scenarios {
   })
 }
 
+const three_mounted = """
+  antenna north width 60.0 range 50 capacity 4 aimed 0.00
+  antenna east width 60.0 range 50 capacity 4 aimed 70.00
+  antenna south width 60.0 range 50 capacity 4 aimed 190.00
+  forbid 150.00 160.00
+  customer ash -3 8
+  customer birch 2 9
+  customer cedar 9 2
+  customer elm 8 -1
+  customer fir 7 -5
+  customer hazel -6 -7
+  customer larch -8 -4
+  """
+
+test "a single turn goes where it serves the most" with scenarios {
+  expect_plan("--turns 1", three_mounted, """
+    Serving 6 of 7 customers.
+    Turning 1 of 3 mounted antennas.
+
+    north: aim 0.00° ± 9.44°, beam 330.00° to 30.00°, load 2 of 4, keep as mounted
+      ash at 339.44°
+      birch at 12.52°
+
+    east: aim 70.00° ± 2.87°, beam 40.00° to 100.00°, load 2 of 4, keep as mounted
+      cedar at 77.47°
+      elm at 97.12°
+
+    south: aim 232.02° ± 18.58°, beam 202.02° to 262.02°, load 2 of 4, turn from 190.00°
+      hazel at 220.60°
+      larch at 243.43°
+
+    Left out:
+      fir: outside every beam
+    """)
+}
+
+test "with no turns, a beam that touches a forbidden direction is switched off" with scenarios {
+  expect_plan("--turns 0", three_mounted, """
+    Serving 4 of 7 customers.
+    Turning 0 of 3 mounted antennas.
+
+    north: aim 0.00° ± 9.44°, beam 330.00° to 30.00°, load 2 of 4, keep as mounted
+      ash at 339.44°
+      birch at 12.52°
+
+    east: aim 70.00° ± 2.87°, beam 40.00° to 100.00°, load 2 of 4, keep as mounted
+      cedar at 77.47°
+      elm at 97.12°
+
+    south: switch off, not clear of forbidden directions
+
+    Left out:
+      fir: outside every beam
+      hazel: outside every beam
+      larch: outside every beam
+    """)
+}
+
+test "a kept antenna needs its room too, and aiming a spare one isn't a turn" with scenarios {
+  site = """
+    antenna north width 90.0 range 50 capacity 4 aimed 2.00
+    antenna west width 60.0 range 50 capacity 4 aimed 270.00
+    antenna spare width 30.0 range 50 capacity 4
+    forbid 302
+    customer ash 5 5
+    customer birch -8 9
+    customer cedar 0 7
+    customer elm -9 -1
+    customer fir -9 1
+    """
+  plan = """
+    Serving 4 of 5 customers.
+    Turning 0 of 2 mounted antennas.
+
+    north: aim 2.00° ± 2.00°, beam 317.00° to 47.00°, load 2 of 4, keep as mounted
+      cedar at 0.00°
+      ash at 45.00°
+
+    west: switch off, not clear of forbidden directions
+
+    spare: aim 270.00° ± 8.65°, beam 255.00° to 285.00°, load 2 of 4
+      elm at 263.65°
+      fir at 276.34°
+
+    Left out:
+      birch: in the beam of north, but too near its edge
+    """
+  expect_plan("--turns 0 --room 2", site, plan)
+}
+
+test "the turns are a whole number from 0, and don't matter on a bare mast" with scenarios {
+  with_tool(() => {
+    for turns in [0, Int.max_value()] {
+      expect run_command("farm --turns {turns}") == CommandResult { stdout: farm_plan }
+    }
+
+    expect run_command("--help").stdout.contains("--turns N")
+    for turns in ["-1", "1.5", "few", ""] {
+      refusal = run_command("farm --turns {turns}")
+      expect refusal.exit_code == 2 and refusal.stdout == "" and refusal.stderr.contains("--turns")
+    }
+  })
+}
+
 test "says so when another order of the antennas might serve more" with scenarios {
   lines = List.filled_by(10, i => "customer c{i} {i} 9\n")
     + List.filled_by(9, i => "antenna a{i} width 1 range {90 + i} capacity 2\n")

@@ -14,14 +14,16 @@ pub data Orders {
   is_complete: Bool,  // Whether every order is as good as one of these.
 }
 
-pub fn Orders.of(antennas: [Antenna], terms: [Terms]) -> Orders {
+// Where an antenna is mounted only matters if some have to be kept there.
+pub fn Orders.of(antennas: [Antenna], terms: [Terms], keeps_some: Bool = false) -> Orders {
   // Swapping two antennas that are alike changes nothing, so they only need trying in one order.
   indexes = List.filled_by(antennas.size, i => Size(i))
-  alike = indexes.group_by(i => (kind_of(antennas[i]), terms[i])).values()
+  kinds = antennas.map(antenna => (antenna.kind(), if keeps_some { antenna.aimed } else { none }))
+  alike = indexes.group_by(i => (kinds[i], terms[i])).values()
   if is_affordable(alike) { return Orders { chains: alike, is_complete: true } }
 
   // These chains ignore the terms, so stricter terms never bring an order that wasn't tried before.
-  var chains = indexes.group_by(i => kind_of(antennas[i])).values()
+  var chains = indexes.group_by(i => kinds[i]).values()
   while not is_affordable(chains) {
     chains.sort_by(chain => chain.size)
     shortest = chains.remove(0)
@@ -49,8 +51,6 @@ pub fn handfuls(count: Size) -> List<List<Size>> {
 
   sets.keys()
 }
-
-fn kind_of(antenna: Antenna) -> (Int, Int, Int) { (antenna.width, antenna.range, antenna.capacity) }
 
 fn is_affordable(chains: [List<Size>]) -> Bool {
   if chains.size <= 1 { return true }  // One chain can't be merged any further.

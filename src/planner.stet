@@ -12,7 +12,7 @@ pub data Outcome { plan: Plan, is_certainly_fullest: Bool }
 // With no clock, random numbers or other port, the same site always gets the same plan.
 pub fn make_plan(site: Site, limits: Limits = Limits {}) -> Outcome uses nothing {
   claim is_safe(site, result.plan)
-  claim is_within(limits, result.plan)
+  claim is_within(site, limits, result.plan)
 
   var search = Search.new(site, limits)
   var draft = Draft.new(search)
@@ -24,6 +24,9 @@ pub fn make_plan(site: Site, limits: Limits = Limits {}) -> Outcome uses nothing
 
   plan = draft.plan
   if not passes_check(site, plan) { panic("the search made a plan that breaks the rules") }
-  if not passes_limits_check(limits, plan) { panic("the search made a plan beyond the limits") }
+  if not passes_limits_check(site, limits, plan) {
+    panic("the search made a plan beyond the limits")
+  }
+
   Outcome { plan, is_certainly_fullest: search.is_certainly_most(plan.served()) }
 }

@@ -13,7 +13,8 @@ pub data Plan {
 }
 
 // What the options ask of a plan, beyond the rules.
-pub data Limits { min_room: Angle = 0 }
+pub data Limits { max_turns: Turns? = none, min_room: Angle = 0 }
+pub type Turns = Int where it >= 0
 
 pub fn Plan.load(self, antenna: Size) -> Size { @served_by.count(server => server == antenna) }
 
@@ -26,6 +27,8 @@ pub fn is_turned(antenna: Antenna, aim: Aim?) -> Bool {
 }
 
 pub fn Plan.turns(self, site: Site) -> Size {
+  claim result == turn_count(site, self, site.antennas.size)
+
   var turns = 0
   for index, antenna in site.antennas {
     if is_turned(antenna, @aims[index]) { turns += 1 }
@@ -113,15 +116,26 @@ pub fn passes_check(site: Site, plan: Plan) -> Bool {
   true
 }
 
-pub spec fn is_within(limits: Limits, plan: Plan) -> Bool {
-  every each in plan.aims {
-    if each is some(aim) { aim.room >= limits.min_room }
-  }
+pub spec fn is_within(site: Site, limits: Limits, plan: Plan) -> Bool {
+  (if limits.max_turns is some(most) { turn_count(site, plan, site.antennas.size) <= most })
+    and every each in plan.aims {
+      if each is some(aim) { aim.room >= limits.min_room }
+    }
 }
 
-pub fn passes_limits_check(limits: Limits, plan: Plan) -> Bool {
-  claim result == is_within(limits, plan)
+// Counts those among the first `count` antennas that are mounted, and are on at another bearing.
+spec fn turn_count(site: Site, plan: Plan, count: Int) -> Int {
+  range_list(0, count).count(i => {
+    site.antennas.get(i)?.aimed is some(today)
+      and plan.aims.get(i) is some(some(aim))
+      and aim.bearing != today
+  })
+}
 
+pub fn passes_limits_check(site: Site, limits: Limits, plan: Plan) -> Bool {
+  claim result == is_within(site, limits, plan)
+
+  if limits.max_turns is some(most) and plan.turns(site) > most { return false }
   not plan.aims.any(each => each is some(aim) and aim.room < limits.min_room)
 }
 

@@ -86,7 +86,20 @@ test "in one direction, a group is consecutive by distance, and then as in the f
 }
 
 test "the check of the limits refuses an antenna that's on with too little room" {
-  plan = Plan { aims: [none, centered], served_by: [1] }
-  expect passes_limits_check(Limits { min_room: 7_50 }, plan)
-  expect not passes_limits_check(Limits { min_room: 7_51 }, plan)
+  site = mounted_at(["", ""])
+  plan = Plan { aims: [none, centered], served_by: [] }
+  expect passes_limits_check(site, Limits { min_room: 7_50 }, plan)
+  expect not passes_limits_check(site, Limits { min_room: 7_51 }, plan)
+}
+
+fn mounted_at(endings: [Str]) -> Site {
+  lines = List.filled_by(endings.size, i => "antenna a{i} width 9 range 9 capacity 9 {endings[i]}")
+  site_file.parse(lines.join("\n"))
+}
+
+test "it counts a turn of a hundredth, but not an antenna that's kept, off or not mounted" {
+  site = mounted_at(["aimed 337.49", "aimed 337.5", "aimed 90", ""])
+  plan = Plan { aims: [centered, centered, none, centered], served_by: [] }
+  expect passes_limits_check(site, Limits { max_turns: 1 }, plan)
+  expect not passes_limits_check(site, Limits { max_turns: 0 }, plan)
 }

@@ -19,7 +19,7 @@ pub fn Search.fuller_plan(edit self, found: Found) -> Found? {
 // Lets each handful of antennas go anywhere while the rest keep their order, and keeps every gain.
 fn Search.reordered(self, found: Found) -> Found {
   terms = @loosest_terms()
-  var best = copy found, sweeper = Sweeper.new(@choices(terms), @orders(terms).chains)
+  var best = copy found, sweeper = @sweeper(terms)
   for handful in handfuls(terms.size) {
     starts = @group_starts(best)
     lineup = List.filled_by(starts.size, i => Size(i)).sorted_by(antenna => starts[antenna])

@@ -1,5 +1,5 @@
 // The customers in clockwise order, and the beams that can cover a run of them.
-import ./compass { Angle, Arc, Bearing, clockwise, direction, full_turn }
+import ./compass { Angle, Arc, Bearing, Tick, clockwise, direction, full_turn }
 import ./geometry { Position, is_before }
 import ./plans { Aim, always_avoids, always_covers, is_in_beam }
 import ./sites { Antenna, Site, Width }
@@ -52,18 +52,30 @@ pub fn stop_for(site: Site, customer: Size) -> Stop? {
   stop
 }
 
-// Returns the aim with the most room for error among those that cover `span` ticks clockwise from
-// this stop, and touch nothing forbidden. The beam can turn one way until an edge passes through
-// the first customer or nears a forbidden direction, and likewise the other way for the last.
+// Returns how far behind this stop a beam may begin, at least and at most, if it's to cover `span`
+// ticks clockwise and touch nothing forbidden. The beam can turn one way until an edge passes
+// through the first customer or nears a forbidden direction, and likewise the other way for the
+// last.
+fn Stop.leeway(self, width: Width, span: Int) -> (Int, Int) {
+  (max(0, width - @clear_ahead + 1), min(width - span, @clear_behind - 1))
+}
+
+// Returns the aim with the most room for error among such beams.
 fn Stop.best_aim(self, width: Width, span: Int) -> Aim? {
-  // These say how far behind the stop the beam may begin.
-  least = max(0, width - @clear_ahead + 1)
-  most = min(width - span, @clear_behind - 1)
+  (least, most) = @leeway(width, span)
   if least > most { return none }
   Aim {
     bearing: direction(@bearing.tick - (least + most) / 2 + width / 2),
     room: (most - least) / 2,
   }
+}
+
+// Does the same for a beam whose middle has to stay at `bearing`.
+fn Stop.kept_aim(self, width: Width, span: Int, bearing: Tick) -> Aim? {
+  (least, most) = @leeway(width, span)
+  behind = clockwise(direction(bearing - width / 2), @bearing.tick)
+  if not (least <= behind <= most) { return none }
+  Aim { bearing, room: min(behind - least, most - behind) }
 }
 
 // Says whether the beam holds all of `covered` and nothing forbidden, whatever its error.
@@ -167,10 +179,13 @@ pub fn Ring.stop(self, place: Int) -> read Stop {
 }
 
 // Returns the best aim for the places from `first` through `last`, or none if no beam covers them.
-pub fn Ring.best_aim(self, width: Width, first: Int, last: Int) -> Aim? {
+// With `kept_at`, that's the only bearing that it may have.
+pub fn Ring.best_aim(self, width: Width, first: Int, last: Int, kept_at: Tick? = none) -> Aim? {
   require first <= last
 
   passes_north = first < @lap() <= last
   end = @stop(last).bearing.ceiling() + if passes_north { full_turn } else { 0 }
-  @stop(first).best_aim(width, end - @stop(first).bearing.tick)
+  span = end - @stop(first).bearing.tick
+  if kept_at is some(bearing) { return @stop(first).kept_aim(width, span, bearing) }
+  @stop(first).best_aim(width, span)
 }

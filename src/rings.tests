@@ -39,3 +39,16 @@ test "a forbidden direction pushes the aim away, and takes some of its room" {
     == Aim { bearing: 4_00, room: 1_00 }
   expect ring_of("{either_side_of_north}\nforbid 0").best_aim(100_00, 1, 2) is none
 }
+
+test "a kept beam's room is up to its nearest customer or forbidden direction, on either side" {
+  ring = ring_of("{either_side_of_north}\nforbid 54.01")
+  (bearing, room) = each((355_00, 0), (357_00, 2_00), (1_00, 3_00), (4_00, 0))
+  expect ring.best_aim(100_00, 1, 2, bearing) == Aim { bearing, room }
+  expect ring.best_aim(100_00, 1, 2, each(354_99, 4_01, 180_00)) is none
+}
+
+test "a run can't cross the gap behind a kept beam, though the beam holds both its ends" {
+  ring = ring_of(either_side_of_north)
+  expect ring.best_aim(359_90, 1, 2, 180_00) is none
+  expect ring.best_aim(359_90, 0, 1, 180_00) == Aim { bearing: 180_00, room: 44_95 }
+}

@@ -1,5 +1,5 @@
 // Compares plans that serve equally many, without regard to which antenna does what.
-import ./compass { Angle, full_turn }
+import ./compass { Angle, Tick, full_turn }
 import ./rings { Ring }
 import ./sites { Antenna, Positive }
 
@@ -110,7 +110,16 @@ pub fn Scorer.new(antennas: [Antenna], ring: Ring) -> Scorer {
 }
 
 // Returns `score` with a group of `load` customers, of whom `first` and `last` are the outermost.
-pub fn Scorer.add(self, score: Score, antenna: Size, load: Int, first: Int, last: Int) -> Score {
-  aim = @ring.best_aim(@antennas[antenna].width, first, last) else panic("a beam covers a group")
+pub fn Scorer.add(
+  self,
+  score: Score,
+  antenna: Size,
+  load: Int,
+  first: Int,
+  last: Int,
+  kept_at: Tick? = none,
+) -> Score {
+  aim = @ring.best_aim(@antennas[antenna].width, first, last, kept_at)
+    else panic("a beam covers a group")
   score.plus(@ranks[antenna][load], aim.room)
 }

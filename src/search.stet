@@ -8,7 +8,7 @@ import ./plans { Aim, Limits, Plan }
 import ./rings { Ring }
 import ./scores { Score, Scorer, max_antennas }
 import ./sites { Site }
-import ./sweeps { Run, Sweep, Sweeper }
+import ./sweeps { Budget, Run, Sweep, Sweeper }
 
 pub type Search {
   site: read Site,
@@ -18,11 +18,20 @@ pub type Search {
 }
 
 pub fn Search.new(site: Site, limits: Limits = Limits {}) -> Search {
-  Search { site, ring: Ring.of(site), limits, starts: List.filled(site.antennas.size, 0) }
+  // Mounted antennas are likely to be in a good order already.
+  starts = site.antennas.map(antenna => Int(antenna.aimed else 0))
+  Search { site, ring: Ring.of(site), limits, starts }
 }
 
+// No plan from this search turns more antennas.
+pub fn Search.max_turns(self) -> Size {
+  if @limits.max_turns is some(turns) { min(turns, @site.mounted()) } else { @site.mounted() }
+}
+
+fn Search.keeps_some(self) -> Bool { @max_turns() < @site.mounted() }
+
 pub fn Search.orders(self, terms: [Terms]) -> Orders {
-  var orders = Orders.of(@site.antennas, terms)
+  var orders = Orders.of(@site.antennas, terms, @keeps_some())
   for edit chain in orders.chains { chain.sort_by(antenna => @starts[antenna]) }
   orders
 }
@@ -55,7 +64,7 @@ pub fn Search.plan_serving(self, most: Int, terms: [Terms]) -> Found? {
 
 // Does the same for one cut alone, which takes just one sweep.
 pub fn Search.plan_from(self, cut: Int, most: Int, terms: [Terms]) -> Plan? {
-  sweeper = Sweeper.new(@choices(terms), @orders(terms).chains)
+  sweeper = @sweeper(terms)
   @plan_of(sweeper.runs(try sweeper.sweep(cut, cut + @ring.lap(), most)))
 }
 
@@ -67,7 +76,7 @@ fn Search.best_plan(self, terms: [Terms], needed: Int, ceiling: Int) -> Found? {
 
   // Moving a plan's cut changes which antenna is first, so if orders are missing, every cut counts.
   cuts = if orders.is_complete { cuts_to_try(choices, @ring.lap()) } else { all_cuts(@ring.lap()) }
-  sweeper = Sweeper.new(choices, orders.chains)
+  sweeper = Sweeper.new(choices, orders.chains, @budget(terms))
   cut = try best_cut(sweeper, @ring.lap(), cuts, needed, ceiling)
   sweep = sweeper.sweep(cut, cut + @ring.lap(), needed) else panic("this cut was swept before")
   Found { plan: @plan_of(sweeper.runs(sweep)), cut }
@@ -77,7 +86,7 @@ fn Search.best_plan(self, terms: [Terms], needed: Int, ceiling: Int) -> Found? {
 pub fn Search.fairest_plan(self, most: Int, terms: [Terms]) -> Plan {
   choices = @choices(terms)
   cuts = cuts_to_try(choices, @ring.lap())
-  sweeper = Sweeper.new(choices, @orders(terms).chains)
+  sweeper = Sweeper.new(choices, @orders(terms).chains, @budget(terms))
   scorer = Scorer.new(@site.antennas, @ring)
   cut = fairest_cut(sweeper, scorer, @ring.lap(), cuts, most)
   sweep = sweeper.sweep(cut, cut + @ring.lap(), most) else panic("this cut was swept before")
@@ -86,6 +95,22 @@ pub fn Search.fairest_plan(self, most: Int, terms: [Terms]) -> Plan {
 
 fn Search.choices(self, terms: [Terms]) -> List<Choices> {
   List.filled_by(terms.size, i => Choices.of(@ring, @site.antennas[i], terms[i]))
+}
+
+fn Search.budget(self, terms: [Terms]) -> Budget {
+  if not @keeps_some() { return Budget {} }
+  var kept = Map<Size, Choices>()
+  for index, antenna in @site.antennas {
+    if antenna.aimed is some(today) {
+      kept[index] = Choices.of(@ring, antenna, terms[index], today)
+    }
+  }
+
+  Budget { max_turns: @max_turns(), kept }
+}
+
+fn Search.sweeper(self, terms: [Terms]) -> Sweeper {
+  Sweeper.new(@choices(terms), @orders(terms).chains, @budget(terms))
 }
 
 // The places from `first` through `last`, each of which is a cut just before that place.
@@ -211,7 +236,7 @@ fn Search.plan_of(self, runs: [Run]) -> Plan {
     }
 
     first = group.first() else continue
-    aim = @ring.best_aim(antenna.width, first, group[group.size - 1])
+    aim = @ring.best_aim(antenna.width, first, group[group.size - 1], run.kept_at)
     aims[run.antenna] = aim else panic("a beam covers any part of a run")
     for place in group { served_by[@ring.stop(place).customer] = run.antenna }
   }

@@ -28,10 +28,6 @@ fn sample_terms(seed: u32, search: Search) -> List<Terms> {
   terms
 }
 
-fn Search.sweeper(self, terms: [Terms]) -> Sweeper {
-  Sweeper.new(@choices(terms), @orders(terms).chains)
-}
-
 fn every_lap(sweeper: Sweeper, lap: Int) -> List<Sweep> {
   List.filled_by(lap, cut => sweeper.sweep(cut, cut + lap, 0) else panic("nobody is needed"))
 }

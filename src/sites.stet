@@ -19,6 +19,9 @@ pub data Site { antennas: List<Antenna>, forbidden: List<Arc>, customers: List<C
 
 pub fn Site.mounted(self) -> Size { @antennas.count(antenna => antenna.aimed is not none) }
 
+// Antennas of one kind can do each other's work.
+pub fn Antenna.kind(self) -> (Int, Int, Int) { (@width, @range, @capacity) }
+
 pub fn Antenna.reaches(self, position: Position) -> Bool {
   claim result
     == (position.east * position.east + position.north * position.north <= @range * @range)

@@ -1,47 +1,107 @@
 // Finds the best groups along one stretch of the ring, by dynamic programming. A stage is a set of
-// antennas, and its row holds the most that they can serve before each place.
+// antennas and a number of turns, and its row holds the most that they can serve before each place.
 part endings
 
 import ./choices { Choices }
+import ./compass { Tick }
 import ./scores { Score, Scorer }
 
 // The last antenna of a stage, going clockwise, and the stage that holds the others.
-data Move { antenna: Size, from: Size }
+data Move { antenna: Size, from: Size, is_kept: Bool = false }
 
 type Stage { moves: List<Move>, largest_load: Int }
 
-// The first stage has no antennas, and the last has them all.
-pub type Sweeper { choices: List<Choices>, stages: List<Stage> }
+// Only `max_turns` of the antennas in `kept` may be aimed freely. The rest have these choices.
+pub data Budget { max_turns: Size = 0, kept: Map<Size, Choices> = Map() }
+  where max_turns <= kept.size
 
-pub fn Sweeper.new(take choices: List<Choices>, chains: [List<Size>]) -> Sweeper {
-  stages = stages_for(choices, chains)
-  Sweeper { choices, stages }
+// The first stage has no antennas, and the last has them all.
+pub type Sweeper { choices: List<Choices>, budget: Budget, stages: List<Stage> }
+
+pub fn Sweeper.new(
+  take choices: List<Choices>,
+  chains: [List<Size>],
+  take budget: Budget = Budget {},
+) -> Sweeper {
+  var sweeper = Sweeper { choices, budget, stages: [] }
+  sweeper.set_chains(chains)
+  sweeper
 }
 
 pub fn Sweeper.set_chains(edit self, chains: [List<Size>]) {
-  @stages = stages_for(@choices, chains)
+  @stages = @split_by_turns(moves_for(chains))
 }
 
-// `chains` holds each antenna once. Those in one chain keep their order, and every way to
-// interleave the chains is tried. So a stage's number has a digit for each chain, which says how
-// many of its antennas the stage has.
-fn stages_for(choices: [Choices], chains: [List<Size>]) -> List<Stage> {
-  var stages: List<Stage> = [Stage { moves: [], largest_load: 0 }]
+// Returns the moves into each set of antennas. `chains` holds each antenna once. Those in one chain
+// keep their order, and every way to interleave the chains is tried. So a set's number has a digit
+// for each chain, which says how many of its antennas the set has.
+fn moves_for(chains: [List<Size>]) -> List<List<Move>> {
+  var sets: List<List<Move>> = [[]]
   for chain in chains {
-    step = stages.size
+    step = sets.size
     for antenna in chain {
-      first = stages.size
+      first = sets.size
       for earlier in 0..step {
-        from = first - step + earlier
-        var moves = stages[earlier].moves.map(move => Move { ..move, from: first + move.from })
-        moves.push(Move { antenna, from })
-        largest_load = stages[from].largest_load + choices[antenna].largest_load
-        stages.push(Stage { moves, largest_load })
+        var moves = sets[earlier].map(move => Move { ..move, from: first + move.from })
+        moves.push(Move { antenna, from: first - step + earlier })
+        sets.push(moves)
       }
     }
   }
 
+  sets
+}
+
+// The stages of one set, which has `mounted` of the budget's antennas. They begin at `first`, and
+// have spent from `fewest` through `most` turns.
+type Split { first: Size, mounted: Int, fewest: Int, most: Int }
+
+fn Split.stage(self, turns: Int) -> Size? {
+  if @fewest <= turns <= @most { Size(@first + turns - @fewest) } else { none }
+}
+
+// Gives each set a stage for each number of turns that it may have spent. An antenna that's aimed
+// freely can do all that a kept one can, so nothing is lost by spending the whole budget.
+fn Sweeper.split_by_turns(self, sets: [List<Move>]) -> List<Stage> {
+  var stages = List<Stage>(), splits = List<Split>()
+  for moves in sets {
+    mounted = if moves.first() is some(move) { splits[move.from].mounted + @cost(move) } else { 0 }
+    fewest = max(0, @budget.max_turns - (@budget.kept.size - mounted))
+    split = Split { first: stages.size, mounted, fewest, most: min(mounted, @budget.max_turns) }
+    for turns in split.fewest..=split.most {
+      var stage = Stage { moves: [], largest_load: 0 }
+      for move in moves {
+        if splits[move.from].stage(turns - @cost(move)) is some(from) {
+          stage.moves.push(Move { ..move, from })
+        }
+
+        if @cost(move) > 0 and splits[move.from].stage(turns) is some(from) {
+          stage.moves.push(Move { ..move, from, is_kept: true })
+        }
+      }
+
+      for move in stage.moves {
+        load = stages[move.from].largest_load + @choices_for(move).largest_load
+        stage.largest_load = max(stage.largest_load, load)
+      }
+
+      stages.push(stage)
+    }
+
+    splits.push(split)
+  }
+
   stages
+}
+
+// Returns the turns that it takes to aim a move's antenna freely.
+fn Sweeper.cost(self, move: Move) -> Int {
+  if @budget.kept.has(move.antenna) { 1 } else { 0 }
+}
+
+fn Sweeper.choices_for(self, move: Move) -> read Choices {
+  if not move.is_kept { return @choices[move.antenna] }
+  @budget.kept.get(move.antenna) else panic("only the budget's antennas are kept")
 }
 
 // No plan serves more than this.
@@ -69,7 +129,7 @@ pub fn Sweeper.sweep(self, start: Int, end: Int, needed: Int) -> Sweep? {
     first = start + max(0, needed - (@largest_load() - stage.largest_load))
     last = end - max(0, needed - stage.largest_load)
     var row = Row { first, served: List.filled(last - first + 1, 0) }
-    for move in stage.moves { row.improve(rows[move.from], @choices[move.antenna]) }
+    for move in stage.moves { row.improve(rows[move.from], @choices_for(move)) }
     rows.push(row)
   }
 
@@ -108,7 +168,7 @@ fn Row.improve(edit self, before: Row, choices: Choices) {
 }
 
 // The antenna serves those in its range in `start..end`, who may be nobody.
-pub data Run { antenna: Size, start: Int, end: Int }
+pub data Run { antenna: Size, start: Int, end: Int, kept_at: Tick? = none }
 
 // Traces a sweep's total back to the runs that make it up.
 pub fn Sweeper.runs(self, sweep: Sweep) -> List<Run> {
@@ -118,7 +178,7 @@ pub fn Sweeper.runs(self, sweep: Sweep) -> List<Run> {
     row = sweep.rows[stage]
     while end > row.first and row.at(end - 1) == row.at(end) { end -= 1 }
     (move, start) = @last_move(sweep, stage, end)
-    runs.push(Run { antenna: move.antenna, start, end })
+    runs.push(Run { antenna: move.antenna, start, end, kept_at: @choices_for(move).kept_at })
     (stage, end) = (move.from, start)
   }
 
@@ -130,7 +190,7 @@ fn Sweeper.last_move(self, sweep: Sweep, stage: Size, end: Int) -> (Move, Int) {
   total = sweep.rows[stage].at(end)
   for move in @stages[stage].moves {
     before = sweep.rows[move.from]
-    choices = @choices[move.antenna]
+    choices = @choices_for(move)
     for start in max(before.first, choices.earliest_start[end])..=min(before.last(), end) {
       if before.at(start) + choices.load(start, end) == total { return (move, start) }
     }
