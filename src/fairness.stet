@@ -14,6 +14,22 @@ fn Draft.of(search: Search, fullest: Found) -> Draft {
   Draft { plan: fullest.plan, cut: fullest.cut, terms: search.loosest_terms() }
 }
 
+// Leaves the search with the fewest turns that still serve as many. This comes before any steps.
+pub fn Draft.spare_turns(edit self, edit search: Search) {
+  var least = 0, enough = search.max_turns()
+  while least < enough {
+    attempt = (least + enough) / 2
+    search.allow_turns(attempt)
+    if search.plan_serving(@plan.served(), @terms) is some(found) {
+      (self, enough) = (Draft.of(search, found), attempt)
+    } else {
+      least = attempt + 1
+    }
+  }
+
+  search.allow_turns(enough)
+}
+
 // Slightly stricter terms for one antenna.
 type Step { antenna: Size, terms: Terms }
 

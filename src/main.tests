@@ -215,6 +215,30 @@ const three_mounted = """
   customer larch -8 -4
   """
 
+test "keeping the antennas as they are comes before balance and room" with scenarios {
+  site = """
+    antenna north width 90.0 range 50 capacity 4 aimed 360
+    antenna east width 90.0 range 50 capacity 4 aimed 100.00
+    customer ash -3 8
+    customer birch 2 9
+    customer cedar 7 9
+    customer elm 9 -2
+    """
+  plan = """
+    Serving 4 of 4 customers.
+    Turning 0 of 2 mounted antennas.
+
+    north: aim 0.00° ± 7.12°, beam 315.00° to 45.00°, load 3 of 4, keep as mounted
+      ash at 339.44°
+      birch at 12.52°
+      cedar at 37.87°
+
+    east: aim 100.00° ± 42.47°, beam 55.00° to 145.00°, load 1 of 4, keep as mounted
+      elm at 102.52°
+    """
+  expect_plan("", site, plan)
+}
+
 test "a single turn goes where it serves the most" with scenarios {
   expect_plan("--turns 1", three_mounted, """
     Serving 6 of 7 customers.

@@ -7,16 +7,17 @@ import ./plans { Limits }
 import ./sites { Antenna, Customer, Site }
 
 // What one antenna does in a plan. An antenna with no load has no room.
-pub data Duty { load: Int, room: Int }
+pub data Duty { load: Int, room: Int, is_turned: Bool = false }
 
 // What plans are compared by. It doesn't say which antenna has which share or room.
-pub data Merit { served: Int, shares: List<F64>, rooms: List<Int> }
+pub data Merit { served: Int, turns: Int, shares: List<F64>, rooms: List<Int> }
 
 // The numbers in tests are small, so two shares are the same float just when they're equal.
 pub fn merit_of(site: Site, duties: [Duty]) -> Merit {
   shares = List.filled_by(duties.size, i => F64(duties[i].load) / F64(site.antennas[i].capacity))
   Merit {
     served: duties.sum(duty => duty.load),
+    turns: duties.count(duty => duty.is_turned),
     shares: shares.sorted_by(share => -share),
     rooms: duties.filter(duty => duty.load > 0).map(duty => duty.room).sorted(),
   }
@@ -24,6 +25,7 @@ pub fn merit_of(site: Site, duties: [Duty]) -> Merit {
 
 pub fn Merit.beats(self, other: Merit) -> Bool {
   if @served != other.served { return @served > other.served }
+  if @turns != other.turns { return @turns < other.turns }
   for i, share in @shares {
     if share != other.shares[i] { return share < other.shares[i] }
   }
@@ -137,7 +139,28 @@ pub fn hamlet_site(seed: u32, antennas: Int) -> Site {
 // Some of these rooms are exactly half a width, or all that an antenna can have beside an arc.
 pub fn random_limits(seed: u32) -> Limits {
   var rng = random.new(~seed)
-  Limits { min_room: [0, 0, 0, 1, 5, 2_00, 10_00, 15_00, 22_50, 45_00][rng.below(10)] }
+  Limits {
+    max_turns: if rng.below(2) == 0 { none } else { rng.below(4) },
+    min_room: [0, 0, 0, 1, 5, 2_00, 10_00, 15_00, 22_50, 45_00][rng.below(10)],
+  }
+}
+
+// Mounts most of a site's antennas: anywhere, evenly, in a few directions, or with edges on the
+// grid's.
+pub fn mounted(take site: Site, seed: u32) -> Site {
+  var rng = random.new(seed ^ 0x5555)
+  (style, count) = (rng.below(4), site.antennas.size)
+  for index, edit antenna in site.antennas {
+    if rng.below(6) == 0 { continue }
+    antenna.aimed = match style {
+      0 => rng.below(360_00)
+      1 => 360_00 * index / count
+      2 => 120_00 * rng.below(3)
+      else => (45_00 * rng.below(8) + antenna.width / 2 + rng.between(-1, 1)) % 360_00
+    }
+  }
+
+  site
 }
 
 // Gives a site only this many kinds of antenna, by copying its first ones over the others.
@@ -171,31 +194,51 @@ pub fn room_for(site: Site, width: Int, from: F64, to: F64) -> Int? {
   highest = from.floor().to_int() else panic("angles are finite")
   var aims = 0
   for left in lowest - width..=highest {
-    var is_clear = true
-    for arc in site.forbidden {
-      for turn in [-360_00, 0, 360_00, -720_00] {
-        if left <= arc.start + turn + arc.span and arc.start + turn <= left + width {
-          is_clear = false
-        }
-      }
-    }
-
-    if is_clear { aims += 1 }
+    if is_clear(site, left, width) { aims += 1 }
   }
 
   if aims == 0 { none } else { (aims - 1) / 2 }
+}
+
+// Does the same for a mounted antenna that stays where it is, by trying each error in turn.
+fn kept_room_for(site: Site, antenna: Antenna, from: F64, to: F64) -> Int? {
+  var left = (try antenna.aimed) - antenna.width / 2 + 360_00
+  while F64(left) > from { left -= 360_00 }
+  var room: Int? = none
+  for error in 0..360_00 {
+    for edge in [left - error, left + error] {
+      if F64(edge) > from or F64(edge + antenna.width) < to { return room }
+      if not is_clear(site, edge, antenna.width) { return room }
+    }
+
+    room = error
+  }
+
+  room
+}
+
+fn is_clear(site: Site, left: Int, width: Int) -> Bool {
+  for arc in site.forbidden {
+    for turn in [-360_00, 0, 360_00, -720_00] {
+      if left <= arc.start + turn + arc.span and arc.start + turn <= left + width { return false }
+    }
+  }
+
+  true
 }
 
 // Returns the antennas' duties in every plan that has consecutive groups, and is within the limits.
 pub fn every_plan(site: Site, limits: Limits) -> Set<List<Duty>> {
   positions = clockwise_order(site).map(i => site.customers[i].position)
   count = positions.size
-  var rooms = Map<(Int, Int, Int), Int?>()
+  var rooms = Map<(Int, Int, Int), Int?>(), kept_rooms = Map<(Int, Int, Int), Int?>()
   for index, antenna in site.antennas {
     for first in 0..count {
       for last in first..first + count {
         to = angle_of(positions[last % count]) + if last >= count { 36_000.0 } else { 0.0 }
         rooms[(index, first, last)] = room_for(site, antenna.width, angle_of(positions[first]), to)
+        kept_rooms[(index, first, last)] =
+          kept_room_for(site, antenna, angle_of(positions[first]), to)
       }
     }
   }
@@ -205,13 +248,22 @@ pub fn every_plan(site: Site, limits: Limits) -> Set<List<Duty>> {
   var plans = Set<List<Duty>>()
   for code in 0..base.pow(count) {
     servers = List.filled_by(count, i => code / base.pow(i) % base - 1)
-    var duties = List<Duty>()
+    var ways: List<List<Duty>> = [[]]
     for index, antenna in site.antennas {
-      duties.push(duty_of(index, antenna, positions, servers, rooms) else break)
+      var duties = List<Duty>()
+      if duty_of(index, antenna, positions, servers, kept_rooms) is some(kept) { duties.push(kept) }
+      if duty_of(index, antenna, positions, servers, rooms) is some(duty) and duty.load > 0 {
+        duties.push(Duty { ..duty, is_turned: antenna.aimed is not none })
+      }
+
+      duties.retain(duty => duty.load == 0 or duty.room >= limits.min_room)
+      ways = ways.flat_map(way => duties.map(duty => way + [duty]))
+      if ways.is_empty() { break }
     }
 
-    if duties.size < site.antennas.size { continue }
-    if duties.all(duty => duty.load == 0 or duty.room >= limits.min_room) { plans.add(duties) }
+    for way in ways {
+      if way.count(duty => duty.is_turned) <= (limits.max_turns else way.size) { plans.add(way) }
+    }
   }
 
   plans

@@ -1,6 +1,7 @@
-// Makes the plan for a site. It serves as many customers as it can, then evens out the loads, and
-// then leaves as much room for error as it can. With more antennas than a score can describe, those
-// last two are best effort, and the outcome says whether the first is certain.
+// Makes the plan for a site. It serves as many customers as it can, then turns the fewest antennas,
+// then evens out the loads, and then leaves as much room for error as it can. With more antennas
+// than a score can describe, those are best effort, and the outcome says whether the first is
+// certain.
 import ./fairness { Draft }
 import ./plans { Limits, Plan, is_safe, is_within, passes_check, passes_limits_check }
 import ./scores { max_antennas }
@@ -17,6 +18,7 @@ pub fn make_plan(site: Site, limits: Limits = Limits {}) -> Outcome uses nothing
   var search = Search.new(site, limits)
   var draft = Draft.new(search)
   if site.antennas.size <= max_antennas {
+    draft.spare_turns(edit search)
     draft.make_fairest(site, search)
   } else {
     draft.make_fairer(site, edit search)

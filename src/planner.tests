@@ -1,8 +1,8 @@
 import random
 import ./geometry { Position }
 import ./model {
-  Duty, Merit, busy_site, even_site, every_plan, hamlet_site, merit_of, random_limits, random_site,
-  with_kinds,
+  Duty, Merit, busy_site, even_site, every_plan, hamlet_site, merit_of, mounted, random_limits,
+  random_site, with_kinds,
 }
 import ./plain { plain_best, plain_best_in_order }
 import ./plans { Aim }
@@ -13,6 +13,17 @@ fn plan_for(text: Str) -> Plan { make_plan(site_file.parse(text)).plan }
 
 fn Plan.duties(self) -> List<Duty> {
   List.filled_by(@aims.size, i => Duty { load: @load(i), room: @aims[i]?.room else 0 })
+}
+
+fn duties_for(site: Site, limits: Limits) -> List<Duty> {
+  plan = make_plan(site, limits).plan
+  var duties = plan.duties()
+  for index, antenna in site.antennas {
+    today = antenna.aimed else continue
+    duties[index].is_turned = plan.aims[index] is some(aim) and aim.bearing != today
+  }
+
+  duties
 }
 
 type AntennaCount = Int where 1 <= it <= 3
@@ -29,8 +40,17 @@ test "nor is any within the limits" (seed: u32, antennas: AntennaCount) {
   expect_best(random_site(seed, antennas, 6), random_limits(seed))
 }
 
+test "nor on a mast that's already up" (seed: u32, antennas: AntennaCount) {
+  expect_best(mounted(random_site(seed, antennas, 6), seed), random_limits(seed))
+}
+
+test "nor on one with up to eight antennas" {
+  seed = u32(each(0..8))
+  expect_best(mounted(random_site(seed, each(4, 6, 8), 4), seed), random_limits(seed))
+}
+
 fn expect_best(site: Site, limits: Limits = Limits {}) {
-  ours = make_plan(site, limits).plan.duties()
+  ours = duties_for(site, limits)
   plans = every_plan(site, limits)
   expect plans.has(ours)
   merit = merit_of(site, ours)
@@ -41,7 +61,7 @@ fn expect_best(site: Site, limits: Limits = Limits {}) {
 }
 
 fn merit_for(site: Site, limits: Limits = Limits {}) -> Merit {
-  merit_of(site, make_plan(site, limits).plan.duties())
+  merit_of(site, duties_for(site, limits))
 }
 
 type UpToEight = Int where 1 <= it <= 8
@@ -97,6 +117,51 @@ test "nor on sites where the best cut is easily pruned" {
 test "nor in villages, with six to eight antennas" {
   site = busy_site(u32(each(0..12)), each(6..=8), 30)
   expect merit_for(site) == plain_best(site)
+}
+
+fn mounted_site(seed: u32, antennas: Int, customers: Int) -> Site {
+  site = match seed % 3 {
+    0 => busy_site(seed, antennas, customers)
+    1 => even_site(seed, antennas, customers)
+    else => with_kinds(even_site(seed, antennas, customers), 2)
+  }
+
+  mounted(site, seed)
+}
+
+test "nor with mounted antennas, within any limits" (seed: u32, antennas: UpToFive) {
+  site = mounted_site(seed, antennas, 40)
+  expect merit_for(site, random_limits(seed)) == plain_best(site, random_limits(seed))
+}
+
+test "nor with up to 150 customers, or up to eight mounted antennas" {
+  set_time_limit(120s)
+  (antennas, customers) = each((3, 150), (4, 120), (6, 50), (8, 20))
+  seed = u32(each(0..6))
+  site = mounted_site(seed, antennas, customers)
+  expect merit_for(site, random_limits(seed)) == plain_best(site, random_limits(seed))
+}
+
+test "reordering mounted antennas changes nothing either" (seed: u32, antennas: UpToEight) {
+  site = mounted_site(seed, antennas, 30)
+  var rng = random.new(seed), reordered = copy site
+  rng.shuffle(edit reordered.antennas)
+  expect merit_for(reordered, random_limits(seed)) == merit_for(site, random_limits(seed))
+}
+
+test "once a plan is carried out, the next serves as many and turns none" (
+  seed: u32,
+  antennas: UpToEight,
+) {
+  var site = mounted_site(seed, antennas, 30)
+  limits = Limits { min_room: random_limits(seed).min_room }
+  first = make_plan(site, limits).plan
+  for index, aim in first.aims {
+    if aim is some(planned) { site.antennas[index].aimed = planned.bearing }
+  }
+
+  second = merit_for(site, limits)
+  expect second.served == first.served() and second.turns == 0
 }
 
 // A quarter turn keeps positions whole, and moves due north to another part of the site.

@@ -1,4 +1,4 @@
-import ./model { angle_of, clockwise_order, random_limits, random_site, room_for, squared }
+import ./model { angle_of, clockwise_order, mounted, random_limits, random_site, room_for, squared }
 import ./planner { make_plan }
 import ./site_file
 
@@ -46,6 +46,7 @@ test "every reason is true where only some orders of the antennas are tried" {
 
 test "every reason is true within any limits" (seed: u32, antennas: AntennaCount) {
   expect_true_reasons(random_site(seed, antennas, 14), random_limits(seed))
+  expect_true_reasons(mounted(random_site(seed, antennas, 14), seed), random_limits(seed))
 }
 
 fn expect_true_reasons(site: Site, limits: Limits = Limits {}) {

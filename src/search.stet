@@ -28,6 +28,8 @@ pub fn Search.max_turns(self) -> Size {
   if @limits.max_turns is some(turns) { min(turns, @site.mounted()) } else { @site.mounted() }
 }
 
+pub fn Search.allow_turns(edit self, turns: Size) { @limits.max_turns = turns }
+
 fn Search.keeps_some(self) -> Bool { @max_turns() < @site.mounted() }
 
 pub fn Search.orders(self, terms: [Terms]) -> Orders {
