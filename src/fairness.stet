@@ -4,6 +4,7 @@ import ./choices { Terms }
 import ./plans { Plan }
 import ./search { Found, Search }
 import ./sites { Site }
+import ./swings { with_least_swing }
 
 // A plan that serves the most, and the terms that it has been held to so far.
 pub type Draft { pub readonly plan: Plan, cut: Int, terms: List<Terms> }
@@ -41,7 +42,7 @@ pub fn Draft.make_fairest(edit self, site: Site, search: Search) {
     _ = @tighten_until_tied(search, @room_steps(site), widens_tighter)
   }
 
-  @plan = search.fairest_plan(@plan.served(), @terms)
+  @plan = with_least_swing(site, search.fairest_plan(@plan.served(), @terms))
 }
 
 // Does what it can for any number of antennas. Evening out the loads may free an antenna or open a
@@ -51,6 +52,7 @@ pub fn Draft.make_fairer(edit self, site: Site, edit search: Search) {
   loop {
     @balance(site, search)
     @widen_room(site, search)
+    @plan = with_least_swing(site, @plan)
     if not @serve_more(edit search) { return }
   }
 }

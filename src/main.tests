@@ -239,6 +239,26 @@ test "keeping the antennas as they are comes before balance and room" with scena
   expect_plan("", site, plan)
 }
 
+test "no more are turned than it takes to serve the most" with scenarios {
+  expect_plan(each("", "--turns 2", "--turns 9"), three_mounted, """
+    Serving 7 of 7 customers.
+    Turning 2 of 3 mounted antennas.
+
+    north: aim 0.00° ± 9.44°, beam 330.00° to 30.00°, load 2 of 4, keep as mounted
+      ash at 339.44°
+      birch at 12.52°
+
+    east: aim 101.51° ± 5.96°, beam 71.51° to 131.51°, load 3 of 4, turn from 70.00°
+      cedar at 77.47°
+      elm at 97.12°
+      fir at 125.53°
+
+    south: aim 232.02° ± 18.58°, beam 202.02° to 262.02°, load 2 of 4, turn from 190.00°
+      hazel at 220.60°
+      larch at 243.43°
+    """)
+}
+
 test "a single turn goes where it serves the most" with scenarios {
   expect_plan("--turns 1", three_mounted, """
     Serving 6 of 7 customers.

@@ -296,3 +296,17 @@ fn duty_of(
 
   Duty { load, room: try found.max() }
 }
+
+pub fn total_swing(today: [Int], planned: [Int]) -> Int {
+  turns = List.filled_by(today.size, i => (today[i] - planned[i]).abs())
+  turns.sum(turn => min(turn, 360_00 - turn))
+}
+
+// Tries every way to give each antenna one of the planned bearings.
+pub fn least_swing(today: [Int], planned: [Int]) -> Int {
+  totals = List.filled_by(planned.size, i => {
+    total_swing(today[..1], [planned[i]]) + least_swing(today[1..], planned[..i] + planned[i + 1..])
+  })
+
+  totals.min() else 0
+}
