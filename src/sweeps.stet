@@ -123,13 +123,13 @@ pub fn Sweep.served(self) -> Int {
 // Sweeps the places in `start..end`. Returns none if fewer than `needed` of them can be served.
 pub fn Sweeper.sweep(self, start: Int, end: Int, needed: Int) -> Sweep? {
   if needed > min(@largest_load(), end - start) { return none }
-  var rows = List<Row>()
+  var rows = List<Row>(), gains = List.filled(end - start + 1, 0)
   for stage in @stages {
     // A row skips the places that leave too few customers before them, or too few after.
     first = start + max(0, needed - (@largest_load() - stage.largest_load))
     last = end - max(0, needed - stage.largest_load)
     var row = Row { first, served: List.filled(last - first + 1, 0) }
-    for move in stage.moves { row.improve(rows[move.from], @choices_for(move)) }
+    for move in stage.moves { row.improve(rows[move.from], @choices_for(move), edit gains) }
     rows.push(row)
   }
 
@@ -137,33 +137,36 @@ pub fn Sweeper.sweep(self, start: Int, end: Int, needed: Int) -> Sweep? {
   if sweep.served() >= needed { sweep } else { none }
 }
 
-// A place where a run could start. Adding the count at the run's end to `gain` gives the total.
-type Opening { start: Int, gain: Int }
-
-// Raises this row to what's served by following `before` with one more antenna's group.
-fn Row.improve(edit self, before: Row, choices: Choices) {
-  // The openings from `oldest` on have rising starts and falling gains, so the oldest is the best.
-  var openings = List<Opening>(), oldest = 0, start = before.first, best = 0
-  for end in @first..=@last() {
-    while start <= min(end, before.last()) {
-      gain = before.at(start) - choices.in_range_before[start]
-      while openings.size > oldest and openings[openings.size - 1].gain <= gain {
-        _ = openings.pop()
+// Raises this row to what's served by following `before` with one more antenna's group. A start's
+// gain, plus the count at the run's end, gives the total. `gains` is just room to work in.
+//
+// Each end needs the best gain in a window of starts, which only moves forward. So the starts are
+// split at `pivot`. Before it, `gains` has the best from each start up to it. After it, `newer`
+// does.
+fn Row.improve(edit self, before: Row, choices: Choices, edit gains: [Int]) {
+  (first, last, counts) = (before.first, before.last(), choices.in_range_before[..])
+  earliest = choices.earliest_start[@first..=@last()]
+  var pivot = first, newer = Int.min_value(), best = 0
+  for i, edit served in @served {
+    end = @first + i
+    oldest = max(earliest[i], first)
+    if end <= last { newer = max(newer, before.served[end - first] - counts[end]) }
+    if pivot <= oldest <= last {
+      pivot = min(end, last) + 1
+      var gain = Int.min_value()
+      for start in reverse oldest..pivot {
+        gain = max(gain, before.served[start - first] - counts[start])
+        gains[start - first] = gain
       }
 
-      openings.push(Opening { start, gain })
-      start += 1
+      newer = Int.min_value()
     }
 
-    while oldest < openings.size and openings[oldest].start < choices.earliest_start[end] {
-      oldest += 1
+    if oldest <= last {
+      best = max(best, max(gains[oldest - first], newer) + counts[end])
     }
 
-    if oldest < openings.size {
-      best = max(best, openings[oldest].gain + choices.in_range_before[end])
-    }
-
-    @served[end - @first] = max(@at(end), best)
+    served = max(served, best)
   }
 }
 
