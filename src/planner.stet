@@ -19,6 +19,9 @@ pub fn make_plan(site: Site, limits: Limits = Limits {}) -> Outcome uses nothing
   var draft = Draft.new(search)
   if site.antennas.size <= max_antennas {
     draft.spare_turns(edit search)
+
+    // Counting turns makes each sweep dearer, so there it pays to know which cuts to skip.
+    if site.mounted() > 0 { search.drop_dead_cuts(draft.plan.served()) }
     draft.make_fairest(site, search)
   } else {
     draft.make_fairer(site, edit search)

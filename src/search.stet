@@ -15,6 +15,8 @@ pub type Search {
   ring: Ring,
   limits: Limits,
   starts: List<Int>,  // Sorting the antennas by these gives an order that's always tried.
+  // The only cuts that are worth trying, in order, or empty if that isn't known.
+  live: List<Cuts> = [],
 }
 
 pub fn Search.new(site: Site, limits: Limits = Limits {}) -> Search {
@@ -70,16 +72,30 @@ pub fn Search.plan_from(self, cut: Int, most: Int, terms: [Terms]) -> Plan? {
   @plan_of(sweeper.runs(try sweeper.sweep(cut, cut + @ring.lap(), most)))
 }
 
+// Sets aside the cuts from which no lap serves `most`, so that the searches with stricter terms
+// needn't each rule them out again. The turns that are allowed mustn't grow after this.
+pub fn Search.drop_dead_cuts(edit self, most: Int) {
+  terms = @loosest_terms()
+  @live = live_cuts(@sweeper(terms), @ring.lap(), @cuts(@choices(terms), @orders(terms)), most)
+}
+
+fn Search.cuts(self, choices: [Choices], orders: Orders) -> Cuts {
+  if not @live.is_empty() {
+    return Cuts { first: @live[0].first, last: @live[@live.size - 1].last }
+  }
+
+  // Moving a plan's cut changes which antenna is first, so if orders are missing, every cut counts.
+  if orders.is_complete { cuts_to_try(choices, @ring.lap()) } else { all_cuts(@ring.lap()) }
+}
+
 // Returns the plan that serves the most on these terms, or none if that's fewer than `needed`. No
 // plan serves more than `ceiling`.
 fn Search.best_plan(self, terms: [Terms], needed: Int, ceiling: Int) -> Found? {
   choices = @choices(terms)
   orders = @orders(terms)
-
-  // Moving a plan's cut changes which antenna is first, so if orders are missing, every cut counts.
-  cuts = if orders.is_complete { cuts_to_try(choices, @ring.lap()) } else { all_cuts(@ring.lap()) }
+  cuts = @cuts(choices, orders)
   sweeper = Sweeper.new(choices, orders.chains, @budget(terms))
-  cut = try best_cut(sweeper, @ring.lap(), cuts, needed, ceiling)
+  cut = try best_cut(sweeper, @ring.lap(), cuts, needed, ceiling, @live)
   sweep = sweeper.sweep(cut, cut + @ring.lap(), needed) else panic("this cut was swept before")
   Found { plan: @plan_of(sweeper.runs(sweep)), cut }
 }
@@ -87,10 +103,11 @@ fn Search.best_plan(self, terms: [Terms], needed: Int, ceiling: Int) -> Found? {
 // Returns the plan with the best score, among those that meet the terms and serve `most`.
 pub fn Search.fairest_plan(self, most: Int, terms: [Terms]) -> Plan {
   choices = @choices(terms)
-  cuts = cuts_to_try(choices, @ring.lap())
-  sweeper = Sweeper.new(choices, @orders(terms).chains, @budget(terms))
+  orders = @orders(terms)
+  cuts = @cuts(choices, orders)
+  sweeper = Sweeper.new(choices, orders.chains, @budget(terms))
   scorer = Scorer.new(@site.antennas, @ring)
-  cut = fairest_cut(sweeper, scorer, @ring.lap(), cuts, most)
+  cut = fairest_cut(sweeper, scorer, @ring.lap(), cuts, most, @live)
   sweep = sweeper.sweep(cut, cut + @ring.lap(), most) else panic("this cut was swept before")
   @plan_of(sweeper.best_ending(sweep, scorer).runs())
 }
@@ -125,6 +142,15 @@ fn Cuts.halves(self) -> [Cuts; 2] {
 
 fn Cuts.spread(self) -> Int { @last - @first }
 
+// Returns the smallest range that has all the live ones among these cuts, or none if there are
+// none.
+fn Cuts.trimmed(self, live: [Cuts]) -> Cuts? {
+  if live.is_empty() { return self }
+  first = max(@first, (try live.first_where(each => each.last >= @first)).first)
+  last = min(@last, (try live.last_where(each => each.first <= @last)).last)
+  if first <= last { Cuts { first, last } } else { none }
+}
+
 // Sweeps a stretch that contains the laps from all these cuts. None of them serves more.
 fn Cuts.outer_sweep(self, sweeper: Sweeper, lap: Int, needed: Int) -> Sweep? {
   sweeper.sweep(@first, @last + lap, needed)
@@ -154,6 +180,14 @@ fn cuts_to_try(choices: [Choices], lap: Int) -> Cuts {
   shortest
 }
 
+// Returns ranges that have every one of these cuts from which a lap serves `most`. It stops short
+// of single cuts, which would take too long where they all do.
+fn live_cuts(sweeper: Sweeper, lap: Int, cuts: Cuts, most: Int) -> List<Cuts> {
+  if served_bound(sweeper, lap, cuts, most) is none { return [] }
+  if cuts.spread() <= lap / 200 { return [cuts] }
+  cuts.halves().flat_map(half => live_cuts(sweeper, lap, half, most))
+}
+
 // No lap from one of these cuts serves more than `bound`. For a single cut, that's exact.
 type Branch { cuts: Cuts, bound: Int }
 
@@ -162,14 +196,22 @@ fn is_more_promising(a: Branch, b: Branch) -> Bool {
 }
 
 // Searches by branch and bound for the lap that serves the most.
-fn best_cut(sweeper: Sweeper, lap: Int, cuts: Cuts, needed: Int, ceiling: Int) -> Int? {
+fn best_cut(
+  sweeper: Sweeper,
+  lap: Int,
+  cuts: Cuts,
+  needed: Int,
+  ceiling: Int,
+  live: [Cuts] = [],
+) -> Int? {
   var branches = Heap<Branch>(), to_beat = needed - 1
 
   // The first cut goes by itself, since it's often as good as any, and then it prunes the others.
   var parts = [Cuts { ..cuts, last: cuts.first }, Cuts { ..cuts, first: cuts.first + 1 }]
   loop {
-    for part in parts {
-      if part.first > part.last or to_beat >= ceiling { continue }
+    for whole in parts {
+      if whole.first > whole.last or to_beat >= ceiling { continue }
+      part = whole.trimmed(live) else continue
       bound = served_bound(sweeper, lap, part, to_beat + 1) else continue
       branches.push(Branch { cuts: part, bound: min(bound, ceiling) }, is_more_promising)
       if part.first == part.last { to_beat = bound }
@@ -198,10 +240,18 @@ fn may_be_fairer(a: ScoredBranch, b: ScoredBranch) -> Bool {
 }
 
 // Searches by branch and bound for the best score, among the laps that serve `most`.
-fn fairest_cut(sweeper: Sweeper, scorer: Scorer, lap: Int, all: Cuts, most: Int) -> Int {
+fn fairest_cut(
+  sweeper: Sweeper,
+  scorer: Scorer,
+  lap: Int,
+  all: Cuts,
+  most: Int,
+  live: [Cuts] = [],
+) -> Int {
   var branches = Heap<ScoredBranch>(), cuts = all
   while cuts.first < cuts.last {
-    for part in cuts.halves() {
+    for half in cuts.halves() {
+      part = half.trimmed(live) else continue
       bound = score_bound(sweeper, scorer, lap, part, most) else continue
       branches.push(ScoredBranch { cuts: part, bound }, may_be_fairer)
     }

@@ -1,7 +1,7 @@
 // A bound that's wrong only loses the best plan on the rare site where it prunes the best cut, so
 // these tests try the bounds themselves, against every lap that they speak for.
 import random
-import ./model { busy_site, even_site, with_kinds }
+import ./model { Duty, Merit, busy_site, even_site, merit_of, mounted, with_kinds }
 
 type UpToSix = Int where 2 <= it <= 6
 
@@ -89,6 +89,54 @@ test "each search finds the best of its cuts, whichever those are" (seed: u32, a
     expect best_cut(sweeper, lap, cuts, most + 1, most + 1) is none
     expect laps[fairest_cut(sweeper, scorer, lap, cuts, most)] == best
   }
+}
+
+type UpToFive = Int where 2 <= it <= 5
+
+test "the bounds hold with turns too, and no cut that's dropped was needed" (
+  seed: u32,
+  antennas: UpToFive,
+) {
+  site = mounted(sample_site(seed, antennas), seed)
+  search = Search.new(site, Limits { max_turns: Int(seed / 4) % antennas })
+  lap = search.ring.lap()
+  if lap == 0 { return }
+  sweeper = search.sweeper(sample_terms(seed, search))
+  scorer = Scorer.new(site.antennas, search.ring)
+  laps = every_lap(sweeper, lap)
+    .map(sweep => (-sweep.served(), sweeper.best_ending(sweep, scorer).score))
+  for cuts in all_cuts(lap).and_parts() {
+    best = laps[cuts.first..=cuts.last].min() else panic("a range has a cut")
+    most = -best.0
+    expect served_bound(sweeper, lap, cuts, most) is some(bound) and bound >= most
+    expect score_bound(sweeper, scorer, lap, cuts, most) is some(bound) and bound <= best.1
+
+    live = live_cuts(sweeper, lap, cuts, most)
+    for cut in cuts.first..=cuts.last {
+      if laps[cut].0 == best.0 { expect live.any(each => each.first <= cut <= each.last) }
+    }
+
+    expect best_cut(sweeper, lap, cuts, most, most, live) is some(cut) and laps[cut].0 == best.0
+    expect laps[fairest_cut(sweeper, scorer, lap, cuts, most, live)] == best
+  }
+}
+
+// Only a ring this long leaves dead cuts inside the live ranges.
+test "dropping dead cuts doesn't change the best score on a long ring" {
+  seed = u32(each(0..6))
+  site = mounted(even_site(seed, 3, 700), seed)
+  var search = Search.new(site, Limits { max_turns: 1 })
+  most = search.fullest_plan().plan.served()
+  before = search.fairest_plan(most, search.loosest_terms())
+  search.drop_dead_cuts(most)
+  expect merit(site, search.fairest_plan(most, search.loosest_terms())) == merit(site, before)
+}
+
+fn merit(site: Site, plan: Plan) -> Merit {
+  merit_of(site, List.filled_by(plan.aims.size, i => Duty {
+    load: plan.load(i),
+    room: plan.aims[i]?.room else 0,
+  }))
 }
 
 test "no group spans all the cuts to try" (seed: u32, antennas: UpToSix) {
