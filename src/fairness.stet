@@ -1,7 +1,7 @@
 // Improves a plan without losing a customer, always helping the antenna that's worst off first.
 // `balance` and `widen_room` settle ties by the antennas' order, so they can miss the best plan.
 import ./choices { Terms }
-import ./plans { Plan }
+import ./plans { Limits, Plan }
 import ./search { Found, Search }
 import ./sites { Site }
 import ./swings { with_least_swing }
@@ -21,7 +21,7 @@ pub fn Draft.spare_turns(edit self, edit search: Search) {
   while least < enough {
     attempt = (least + enough) / 2
     search.allow_turns(attempt)
-    if search.plan_serving(@plan.served(), @terms) is some(found) {
+    if search.plan_reaching(@plan.served()) is some(found) {
       (self, enough) = (Draft.of(search, found), attempt)
     } else {
       least = attempt + 1
@@ -49,9 +49,24 @@ pub fn Draft.make_fairest(edit self, site: Site, search: Search) {
 // gap, so that another order serves more, and then it starts again from there.
 pub fn Draft.make_fairer(edit self, site: Site, edit search: Search) {
   _ = @serve_more(edit search)
+
+  // Best effort could miss a plan that needs no climb, so a turn has to beat what `--turns 0`
+  // gives.
+  if search.max_turns() > 0 {
+    var still = Search.new(site, Limits { ..search.limits, max_turns: 0 })
+    var unturned = Draft.new(still)
+    unturned.make_fairer(site, edit still)
+    if unturned.plan.served() >= @plan.served() {
+      self = unturned
+      if not @serve_more(edit search) { return }
+    }
+  }
+
   loop {
-    @balance(site, search)
-    @widen_room(site, search)
+    var sparing = copy search
+    @spare_turns(edit sparing)
+    @balance(site, sparing)
+    @widen_room(site, sparing)
     @plan = with_least_swing(site, @plan)
     if not @serve_more(edit search) { return }
   }

@@ -358,6 +358,16 @@ test "says so when another order of the antennas might serve more" with scenario
   })
 }
 
+test "that warning follows the number of turns" with scenarios {
+  lines = List.filled_by(10, i => "customer c{i} {i} 9\n")
+    + List.filled_by(9, i => "antenna a{i} width 1 range {90 + i} capacity 2 aimed 180\n")
+  with_tool(() => {
+    expect run_command("--turns 2", input: lines.join("")).stdout.starts_with(
+      "Serving 2 of 10 customers.\nTurning 2 of 9 mounted antennas.\nThere are too many kinds"
+    )
+  })
+}
+
 test "a mistake in the site exits with 1, and prints no plan" with scenarios {
   with_tool(() => {
     expect run_command("", input: "{farm}\nmast 1")

@@ -1,8 +1,8 @@
 import random
 import ./geometry { Position }
 import ./model {
-  Duty, Merit, busy_site, even_site, every_plan, hamlet_site, merit_of, mounted, random_limits,
-  random_site, with_kinds,
+  Duty, Merit, busy_site, even_site, every_plan, hamlet_site, least_swing, merit_of, mounted,
+  random_limits, random_site, total_swing, with_kinds,
 }
 import ./plain { plain_best, plain_best_in_order }
 import ./plans { Aim }
@@ -293,8 +293,8 @@ test "nor is any among hamlets, where that happens most easily" {
 }
 
 // Says whether an antenna that's off could take someone who's left out, and break no rule.
-fn wastes_an_antenna(site: Site) -> Bool {
-  plan = make_plan(site).plan
+fn wastes_an_antenna(site: Site, limits: Limits = Limits {}) -> Bool {
+  plan = make_plan(site, limits).plan
   ring = Ring.of(site)
   for index, antenna in site.antennas {
     if plan.load(index) > 0 { continue }
@@ -302,9 +302,11 @@ fn wastes_an_antenna(site: Site) -> Bool {
       customer = ring.stop(place).customer
       if plan.served_by[customer] is not none { continue }
       var fuller = copy plan
-      fuller.aims[index] = ring.best_aim(antenna.width, place, place)
       fuller.served_by[customer] = index
-      if passes_check(site, fuller) { return true }
+      for kept_at in [none, antenna.aimed] {
+        fuller.aims[index] = ring.best_aim(antenna.width, place, place, kept_at)
+        if passes_check(site, fuller) and passes_limits_check(site, limits, fuller) { return true }
+      }
     }
   }
 
@@ -323,4 +325,66 @@ test "where each hamlet needs its own antenna, few are left out, and the plan sa
   }
 
   expect lost <= most_lost
+}
+
+fn large_mounted_site(seed: u32, antennas: Int) -> Site {
+  if seed % 5 == 0 {
+    mounted(hamlet_site(seed, antennas), seed)
+  } else {
+    mounted_site(seed, antennas, 16)
+  }
+}
+
+test "past eight mounted antennas, none is wasted within the limits" {
+  seed = u32(each(0..25))
+  expect not wastes_an_antenna(large_mounted_site(seed, each(9, 14)), random_limits(seed))
+}
+
+test "at any size, a plan that turns anything serves more than one with no turns" {
+  seed = u32(each(0..25))
+  site = large_mounted_site(seed, each(4, 9, 14))
+  limits = random_limits(seed)
+  ours = merit_for(site, limits)
+  unturned = merit_for(site, Limits { ..limits, max_turns: 0 })
+  expect unturned.turns == 0 and ours.served >= unturned.served
+  expect ours.turns == 0 or ours.served > unturned.served
+}
+
+test "at any size, turned antennas of one kind swing the least" {
+  seed = u32(each(0..12))
+  site = mounted(with_kinds(even_site(seed, each(6, 10), 30), 2), seed)
+  plan = make_plan(site).plan
+  for kind in site.antennas[..2] {
+    var today = List<Int>(), planned = List<Int>()
+    for index, antenna in site.antennas {
+      if antenna.kind() != kind.kind() { continue }
+      (from, to) = (antenna.aimed else continue, plan.aims[index]?.bearing else continue)
+      if from == to { continue }
+      today.push(from)
+      planned.push(to)
+    }
+
+    expect total_swing(today, planned) == least_swing(today, planned)
+  }
+}
+
+test "past eight antennas, just those that were knocked off their hamlets are turned back" {
+  (antennas, knocked) = each((9, 0), (9, 1), (12, 2), (12, 5))
+  var site = hamlet_site(u32(each(0..3)), antennas)
+  for index, aim in make_plan(site).plan.aims {
+    error = if index < knocked { 100_00 } else { 0 }
+    site.antennas[index].aimed = aim.map(planned => (planned.bearing + error) % 360_00)
+  }
+
+  merit = merit_for(site)
+  expect merit.served == site.customers.size and merit.turns == knocked
+}
+
+test "nine mounted antennas serve the most within the limits, unless the plan says otherwise" {
+  seed = u32(each(0..8))
+  (site, limits) = (mounted_site(seed, 9, 12), random_limits(seed))
+  outcome = make_plan(site, limits)
+  most = plain_best(site, limits).served
+  expect outcome.plan.served() == most
+    or (outcome.plan.served() < most and not outcome.is_certainly_fullest)
 }

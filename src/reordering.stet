@@ -16,6 +16,21 @@ pub fn Search.fuller_plan(edit self, found: Found) -> Found? {
   if best.plan.served() > found.plan.served() { best } else { none }
 }
 
+// Returns a plan that serves at least `most`, and as many as any in the orders that are then tried.
+// If every order is, none may serve more than `most`.
+pub fn Search.plan_reaching(edit self, most: Int) -> Found? {
+  terms = @loosest_terms()
+  if @orders(terms).is_complete { return @plan_serving(most, terms) }
+  fullest = @fullest_plan()
+  if fullest.plan.served() >= most { return fullest }
+  starts = copy @starts
+  if @fuller_plan(fullest) is some(fuller) and fuller.plan.served() >= most { return fuller }
+
+  // The caller keeps its plan, so that plan's order has to stay among those that are tried.
+  @starts = starts
+  none
+}
+
 // Lets each handful of antennas go anywhere while the rest keep their order, and keeps every gain.
 fn Search.reordered(self, found: Found) -> Found {
   terms = @loosest_terms()

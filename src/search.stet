@@ -13,7 +13,7 @@ import ./sweeps { Budget, Run, Sweep, Sweeper }
 pub type Search {
   site: read Site,
   ring: Ring,
-  limits: Limits,
+  pub readonly limits: Limits,
   starts: List<Int>,  // Sorting the antennas by these gives an order that's always tried.
   // The only cuts that are worth trying, in order, or empty if that isn't known.
   live: List<Cuts> = [],
