@@ -93,7 +93,8 @@ pub proof fn best_aim_is_good(forbidden: [Arc], stop: Stop, width: Width, span: 
   }
 }
 
-// If any aim covers a group and is clear, one is chosen, and it has at least as much room.
+// If any aim covers a group and is clear, one is chosen, and it has at least as much room. So
+// does an antenna that's kept at that aim's bearing.
 pub proof fn no_aim_has_more_room(
   forbidden: [Arc],
   stop: Stop,
@@ -104,6 +105,7 @@ pub proof fn no_aim_has_more_room(
   require stop.is_measured(forbidden)
   require is_good_aim(forbidden, width, Arc { start: stop.bearing.tick, span }, other)
   claim stop.best_aim(width, span) is some(best) and best.room >= other.room
+  claim stop.kept_aim(width, span, other.bearing) is some(kept) and kept.room >= other.room
 
   behind = (stop.bearing.tick - other.bearing + width / 2).floor_mod(full_turn)
 
@@ -120,6 +122,21 @@ pub proof fn no_aim_has_more_room(
   prove every arc in forbidden { not is_in_beam(width, other.bearing + other.room, arc.start) }
   prove behind + other.room < stop.clear_behind
   prove width - behind + other.room < stop.clear_ahead
+}
+
+// An antenna that's kept stays at exactly its bearing, covers its group, and is clear.
+pub proof fn kept_aim_is_good(
+  forbidden: [Arc],
+  stop: Stop,
+  width: Width,
+  span: Angle,
+  bearing: Tick,
+) {
+  require stop.is_measured(forbidden)
+  claim if stop.kept_aim(width, span, bearing) is some(kept) {
+    kept.bearing == bearing
+      and is_good_aim(forbidden, width, Arc { start: stop.bearing.tick, span }, kept)
+  }
 }
 
 // Says whether every beam of this width that holds the bearing also touches something forbidden.

@@ -2,19 +2,20 @@
 
 Angles are in hundredths of a degree, clockwise from due north.
 """
+import itertools
 import math
 import re
 from collections import namedtuple
 
 TURN = 36_000
 ANGLE = r"(\d+\.\d\d)°"
-HEADING = re.compile(rf"aim {ANGLE} ± {ANGLE}, beam {ANGLE} to {ANGLE}, load (\d+) of (\d+)")
+HEADING = re.compile(rf"aim {ANGLE} ± {ANGLE}, beam {ANGLE} to {ANGLE}, load (\d+) of (\d+)(.*)")
 MEMBER = re.compile(rf"  (\S+) at {ANGLE}")
 CAVEAT = "There are too many kinds of antenna to try every order, so another may serve more."
 
-Antenna = namedtuple("Antenna", "width range capacity")
+Antenna = namedtuple("Antenna", "width range capacity aimed")
 Customer = namedtuple("Customer", "angle squared_distance line")
-Beam = namedtuple("Beam", "start room members")
+Beam = namedtuple("Beam", "aim start room members")
 
 
 def hundredths(degrees):
@@ -31,9 +32,18 @@ def angle_of(east, north):
     return round(angle) if max(abs(east), abs(north)) == 1 else angle
 
 
+def total_swing(today, planned):
+    return sum(min((a - b) % TURN, (b - a) % TURN) for a, b in zip(today, planned))
+
+
 class PrintedPlan:
-    def __init__(self, antennas, forbidden, customers, output):
-        self.antennas = {name: Antenna(hundredths(w), r, c) for name, (w, r, c) in antennas.items()}
+    def __init__(self, antennas, forbidden, customers, output, turns=None, room=0):
+        """An antenna is its width, range and capacity, and then its bearing if it's mounted."""
+        self.antennas = {
+            name: Antenna(hundredths(w), r, c, hundredths(aimed[0]) % TURN if aimed else None)
+            for name, (w, r, c, *aimed) in antennas.items()
+        }
+        self.max_turns, self.min_room = turns, hundredths(room)
         self.forbidden = [(hundredths(start), hundredths(end - start) % TURN) for start, end in forbidden]
         self.customers = {
             name: Customer(angle_of(east, north), east**2 + north**2, line)
@@ -51,14 +61,27 @@ class PrintedPlan:
         assert len(sections) == len(antennas)
         for name, (heading, *lines) in zip(antennas, sections):
             assert heading.startswith(f"{name}: "), heading
-            if (heading, lines) != (f"{name}: switch off, no customers", []):
+            if (heading, lines) != (f"{name}: switch off, {self.why_off(self.antennas[name])}", []):
                 self.beams[name] = self.read_beam(self.antennas[name], heading[len(name) + 2 :], lines)
         self.servers = {member: name for name, beam in self.beams.items() for member in beam.members}
+        self.turned = [name for name, beam in self.beams.items() if self.antennas[name].aimed not in (None, beam.aim)]
+
+    def why_off(self, antenna):
+        if antenna.aimed is not None:
+            reach = antenna.width // 2 + self.min_room
+            first = antenna.aimed - reach
+            if any((start - first) % TURN <= 2 * reach or (first - start) % TURN <= span for start, span in self.forbidden):
+                return "not clear of forbidden directions"
+        return "no customers"
 
     def read_beam(self, antenna, heading, lines):
-        *angles, load, capacity = HEADING.fullmatch(heading).groups()
+        *angles, load, capacity, work = HEADING.fullmatch(heading).groups()
         aim, room, start, end = map(hundredths, angles)
-        assert aim < TURN, heading
+        assert aim < TURN and room >= self.min_room, heading
+        if antenna.aimed is None:
+            assert work == "", heading
+        else:
+            assert work == (", keep as mounted" if aim == antenna.aimed else f", turn from {antenna.aimed / 100:.2f}°"), heading
         assert (start, end) == ((aim - antenna.width // 2) % TURN, (aim + antenna.width // 2) % TURN), heading
         assert 0 < len(lines) == int(load) <= antenna.capacity == int(capacity), heading
 
@@ -67,7 +90,7 @@ class PrintedPlan:
             assert hundredths(bearing) == math.floor(self.customers[name].angle), name
         turns = [(hundredths(bearing) - start) % TURN for _, bearing in members]
         assert turns == sorted(turns), f"{heading}: the list isn't clockwise"
-        return Beam(start, room, [name for name, _ in members])
+        return Beam(aim, start, room, [name for name, _ in members])
 
     def check(self):
         served = [member for beam in self.beams.values() for member in beam.members]
@@ -75,7 +98,12 @@ class PrintedPlan:
         assert sorted(named) == sorted(self.customers), "everyone is listed exactly once"
         noun = "customer" if len(self.customers) == 1 else "customers"
         assert self.summary[0] == f"Serving {len(served)} of {len(self.customers)} {noun}.", self.summary
-        assert self.summary[1:] == [] or (self.summary[1:] == [CAVEAT] and len(self.antennas) > 8), self.summary
+        mounted = sum(antenna.aimed is not None for antenna in self.antennas.values())
+        noun = "antenna" if mounted == 1 else "antennas"
+        turning = [f"Turning {len(self.turned)} of {mounted} mounted {noun}."] if mounted else []
+        assert self.summary[1:] == turning or (self.summary[1:] == turning + [CAVEAT] and len(self.antennas) > 8), self.summary
+        assert self.max_turns is None or len(self.turned) <= self.max_turns
+        self.check_swings()
 
         across = {name: self.across_beam(name) for name in self.beams}
         for name, beam in self.beams.items():
@@ -84,8 +112,14 @@ class PrintedPlan:
         for name, reason in self.reasons:
             assert self.is_true(name, reason, across), f"{name}: {reason}"
 
+    def check_swings(self):
+        for kind in {self.antennas[name][:3] for name in self.turned}:
+            alike = [name for name in self.turned if self.antennas[name][:3] == kind]
+            today, planned = [self.antennas[name].aimed for name in alike], [self.beams[name].aim for name in alike]
+            assert total_swing(today, planned) == min(total_swing(today, other) for other in itertools.permutations(planned))
+
     def check_room(self, name, beam):
-        """The beam can turn by its room either way, and that's within a hundredth of all it can turn."""
+        """The beam can turn by its room either way. Unless it's kept, that's within a hundredth of all it can turn."""
         width = self.antennas[name].width
         turns = [self.turn_into(name, member) for member in beam.members]
         clockwise, back = math.floor(min(turns)), math.floor(width - max(turns))
@@ -93,7 +127,8 @@ class PrintedPlan:
             ahead = (start - beam.start) % TURN
             clockwise = min(clockwise, ahead - width - 1)
             back = min(back, TURN - ahead - span - 1)
-        assert min(clockwise, back) == beam.room >= 0 and abs(clockwise - back) <= 1, name
+        assert min(clockwise, back) == beam.room >= 0, name
+        assert beam.aim == self.antennas[name].aimed or abs(clockwise - back) <= 1, name
 
     def check_group(self, name, across):
         """From its first customer to its last, a group has everyone in range, and nobody of another."""
@@ -137,10 +172,13 @@ class PrintedPlan:
         facing = [antenna for antenna in self.beams if name in across[antenna]]
         able = [antenna for antenna in facing if antenna in reaching]
         spare = [antenna for antenna in able if len(self.beams[antenna].members) < self.antennas[antenna].capacity]
-        if spare:
-            return all(self.is_cut_off(name, antenna, across[antenna]) for antenna in spare) and any(
-                reason == f"in the beam of {antenna}, but cut off from its group by another" for antenna in spare
+        roomy = [a for a in spare if self.min_room <= self.turn_into(a, name) <= self.antennas[a].width - self.min_room]
+        if roomy:
+            return all(self.is_cut_off(name, antenna, across[antenna]) for antenna in roomy) and any(
+                reason == f"in the beam of {antenna}, but cut off from its group by another" for antenna in roomy
             )
+        if spare:
+            return reason == f"in the beam of {spare[0]}, but too near its edge"
         if able:
             return any(reason == f"in the beam of {antenna}, which is full" for antenna in able)
         if facing:

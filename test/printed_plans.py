@@ -39,20 +39,25 @@ def crowded_site(rng):
     return antennas, forbidden, {f"c{i}": position for i, position in enumerate(positions)}
 
 
-def run(antennas, forbidden, customers, mast=(0, 0)):
+def run(antennas, forbidden, customers, mast=(0, 0), **options):
     lines = [f"mast {mast[0]} {mast[1]}"]
-    lines += [f"antenna {name} width {w} range {r} capacity {c}" for name, (w, r, c) in antennas.items()]
+    for name, (w, r, c, *aimed) in antennas.items():
+        lines.append(f"antenna {name} width {w} range {r} capacity {c}" + (f" aimed {aimed[0]}" if aimed else ""))
     lines += [f"forbid {start} {end}" for start, end in forbidden]
     lines += [f"customer {name} {mast[0] + east} {mast[1] + north}" for name, (east, north) in customers.items()]
-    return subprocess.run(
-        [os.environ["PROGRAM"]], input="\n".join(lines), stdout=subprocess.PIPE, encoding="utf-8", check=True
-    ).stdout
+    command = [os.environ["PROGRAM"]] + [f"--{name}={value}" for name, value in options.items() if value is not None]
+    return subprocess.run(command, input="\n".join(lines), stdout=subprocess.PIPE, encoding="utf-8", check=True).stdout
+
+
+def checked_plan(*site, **options):
+    plan = PrintedPlan(*site, run(*site, **options), **options)
+    plan.check()
+    return plan
 
 
 def check(*site):
     """Checks every rule on the printed plan, and returns the loads and the rooms."""
-    plan = PrintedPlan(*site, run(*site))
-    plan.check()
+    plan = checked_plan(*site)
     return [len(beam.members) for beam in plan.beams.values()], [beam.room for beam in plan.beams.values()]
 
 
@@ -100,3 +105,43 @@ for antennas, customers in (sectors, villages(600, 1)), (with_link, {**villages(
         assert seconds_used() - before < 1
         merits.append((sorted(loads), sorted(rooms)))
     assert merits[0] == merits[1], merits
+
+# The same small sites, on a mast that's already up, and with options.
+seen = collections.Counter()
+for seed in range(600):
+    rng = random.Random(seed)
+    antennas, *rest = crowded_site(rng)
+    for name in antennas:
+        antennas[name] = antennas[rng.choice([name, name, "a0"])][:3]
+        if rng.randrange(5):
+            antennas[name] += (rng.choice([45 * rng.randrange(9), rng.randrange(36_000) / 100]),)
+    turns, room = rng.choice([None, None, 0, 1, 2]), rng.choice([0, 0, 0.05, 5, 22.5])
+    try:
+        plan = checked_plan(antennas, *rest, turns=turns, room=room)
+        if plan.turned:
+            assert len(plan.servers) > len(checked_plan(antennas, *rest, turns=0, room=room).servers)
+        if turns is None and len(antennas) <= 8:
+            done = {**antennas, **{name: (*antennas[name][:3], beam.aim / 100) for name, beam in plan.beams.items()}}
+            again = checked_plan(done, *rest, room=room)
+            assert len(again.servers) == len(plan.servers) and not again.turned
+    except Exception:
+        print(f"seed {seed}: {antennas} {rest}, turns {turns}, room {room}")
+        raise
+
+    seen.update(re.sub(r"\ba\d+", "ANTENNA", reason) for _, reason in plan.reasons)
+    seen.update(plan.why_off(antenna) for name, antenna in plan.antennas.items() if name not in plan.beams)
+    seen.update("turned" if name in plan.turned else "not turned" for name in plan.beams)
+assert len(seen) == 14 and min(seen.values()) >= 5, seen
+
+# Six mounted antennas and 600 customers take under two seconds, even where that's hardest: with
+# overlapping beams of different ranges, over evenly spread customers.
+for seed in range(12):
+    rng = random.Random(seed)
+    antennas = {f"a{i}": (rng.choice([90, 120]), rng.randint(700, 1100), 100 + 400 * (seed % 2), 60 * i) for i in range(6)}
+    customers = {f"c{i}": (rng.randint(-1000, 1000), rng.randint(-1000, 1000)) for i in range(600)}
+    before = seconds_used()
+    checked_plan(antennas, [], customers, turns=[None, 2, 3][seed % 3], room=seed // 6)
+    assert seconds_used() - before < 2, seed
+
+# A large mast that's already up.
+assert len(checked_plan({f"a{i}": (100, 20_000, 30_000, 90 * i) for i in range(4)}, [], villages(30_000, 1), turns=2).servers) == 30_000
