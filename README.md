@@ -32,6 +32,40 @@ With no file, or with `-`, it reads standard input. The example prints:
 An aim is the bearing of the beam's middle. After `±` comes its room for error: the antenna can be
 off by that much either way, and still cover its customers and touch nothing forbidden.
 
+## A mast that's already up
+An antenna whose line ends with `aimed BEARING` is mounted, and points there today. The plan keeps it
+at exactly that bearing, turns it or switches it off. Switching off isn't a turn, and nor is aiming an
+antenna that isn't mounted.
+
+| Option | Meaning |
+|-|-|
+| `--turns N` | Turn at most N mounted antennas. By default there's no limit. |
+| `--room DEGREES` | Give every antenna that's on, mounted or not, at least this room for error. It's from 0 to 180, in hundredths, and 0 by default. |
+
+`tmp/main examples/hilltop.site --turns 1` prints:
+
+    Serving 6 of 7 customers.
+    Turning 1 of 3 mounted antennas.
+
+    north: aim 0.00° ± 9.44°, beam 330.00° to 30.00°, load 2 of 4, keep as mounted
+      ash at 339.44°
+      birch at 12.52°
+
+    east: aim 70.00° ± 2.87°, beam 40.00° to 100.00°, load 2 of 4, keep as mounted
+      cedar at 77.47°
+      elm at 97.12°
+
+    south: aim 232.02° ± 18.58°, beam 202.02° to 262.02°, load 2 of 4, turn from 190.00°
+      hazel at 220.60°
+      larch at 243.43°
+
+    Left out:
+      fir: outside every beam
+
+A mounted antenna that's off says `switch off, not clear of forbidden directions` if its beam, widened
+on each side by `--room`, overlaps or touches one. A customer who is in a beam, but less than `--room`
+from its edge, may be left out as `too near its edge`.
+
 ## The site file
 Each line is one of these, and a word that begins with `#` starts a comment. Lines end with LF or
 CR LF, and any other line break inside one is a mistake.
@@ -39,7 +73,7 @@ CR LF, and any other line break inside one is a mistake.
 | Line | Meaning |
 |-|-|
 | `mast EAST NORTH` | Where the mast is, if not at 0 0. It comes before the customers. |
-| `antenna NAME width DEGREES range DISTANCE capacity CUSTOMERS` | A width is from 0.1 to 359.9, in tenths. |
+| `antenna NAME width DEGREES range DISTANCE capacity CUSTOMERS [aimed BEARING]` | A width is from 0.1 to 359.9, in tenths. A bearing is as in `forbid`. |
 | `forbid BEARING` or `forbid FROM TO` | A direction, or a clockwise arc such as `350 10`, in hundredths. |
 | `customer NAME EAST NORTH` | A position, in the same unit as the ranges. |
 
@@ -49,26 +83,35 @@ mistake in the site, 2 for a wrong option or an unreadable file, and 3 if the ou
 closed pipe, as with `| head`, ends it quietly with 141.
 
 ## How it chooses
-1. It serves as many customers as consecutive groups can.
-2. Then it evens out the loads. List each antenna's load as a share of its capacity, largest first,
+1. It serves as many customers as consecutive groups can, within the options.
+2. Then it turns the fewest mounted antennas.
+3. Then it evens out the loads. List each antenna's load as a share of its capacity, largest first,
    with 0 for one that's switched off. At the first difference between two plans, the smaller wins.
-3. Then it widens the room for error. List the aimed antennas' rooms, smallest first. At the first
+4. Then it widens the room for error. List the aimed antennas' rooms, smallest first. At the first
    difference, the larger wins.
 
-Which antenna has which share or room doesn't count. Where plans are equal on all three it prints
-one of them, and always the same one for the same file.
+Which antenna has which share or room doesn't count. Where plans are equal on all four it prints
+one of them, and always the same one for the same file and options. Turned antennas of equal width,
+range and capacity share out their new aims so as to swing the fewest degrees in all.
 
 With up to eight antennas, the plan is the best by that order, so reordering the antennas' lines
-never changes the number served, the sorted shares or the sorted rooms. With more than eight, balance
-and room are best effort, and can depend on the order of the lines. If there are then too many orders
+never changes the number served or turned, the sorted shares or the sorted rooms. With more than eight,
+turns, balance and room are best effort, and can depend on the order of the lines, but a plan that
+turns anything still serves more than `--turns 0` would. If there are then too many orders
 of the antennas around the mast to try them all, it moves a few antennas at a time for as long as that
 serves more. That can still miss the best order, and the plan says so if it could have cost a customer.
+Where `--turns` is below the number mounted, equal antennas at different bearings count as different
+kinds, so that warning is more common.
 
 Six antennas and 600 customers usually take under a tenth of a second, and eight with 2,000 under a
 second. The slowest sites have wide, overlapping beams of different ranges over evenly spread
 customers. Those take up to three seconds for six antennas and 600 customers, 20 to 30 seconds or more
 for eight to twelve and 2,000, and minutes for four and 100,000. Four identical antennas with a million
-customers took 6 to 15 seconds.
+customers took 6 to 17 seconds.
+
+Mounted antennas take longer. Six of up to 120° with 600 customers usually take under a tenth of a
+second, and the slowest of 3,000 hard sites took 1.2 seconds. Twelve with 600 customers took 5 to 20
+seconds or more, a hundred with 1,000 took 30, and four with a million took about a minute.
 
 ## What's proved, checked and tested
 **Checked on every run,** before anything is printed. The check is proved to accept exactly the plans
@@ -76,6 +119,8 @@ that keep these rules, and a plan that fails it stops the program.
 - Every served customer has one antenna, and is inside its beam and within its range.
 - No antenna is over its capacity, and no beam overlaps a forbidden direction.
 - Both still hold for every aim, in hundredths of a degree, within the room for error.
+- Every antenna that's on has at least the room that `--room` asks for.
+- No more mounted antennas than `--turns` allows are on at any bearing but exactly their own.
 - Each group is consecutive across its beam, also across due north. Whoever stands between two of
   an antenna's customers is its customer too, or else is out of its range and left out.
 
@@ -84,32 +129,41 @@ that keep these rules, and a plan that fails it stops the program.
 - A customer's bearing lies between the edges for two neighboring hundredths of a degree. That those
   edges point where they should is tested, for all 36,000, and every rule about bearings rests on it.
 - Given a group's first customer and how far it stretches, the aim for it is safe, no other has more
-  room, and one is found if there is any. That the search asks about the right groups is only tested.
+  room, and one is found if there is any. A kept antenna's aim is exactly its bearing, with all the
+  room that's safe there and no more. That the search asks about the right groups is only tested.
 - The ranks that the search gives to shares compare exactly as the shares do.
 - The list of those left out has everyone who isn't served, once each, and nobody else, and each
-  reason is true. For one who is "cut off", the proof only shows that the antenna faces them, reaches
-  them and isn't full. That another group is in the way is only tested.
+  reason is true. For one who is "cut off", the proof only shows that the antenna has them at least
+  `--room` inside both edges, reaches them and isn't full. That another group is in the way is only
+  tested.
+- The count of turns is right, and so is the choice of "not clear of forbidden directions" for an
+  antenna that's off.
 - The report is only given a plan that keeps the rules above. Each antenna's list has just its
   customers, with their own bearings, and its beam's edges are those of the beam that was checked.
   These proofs stop at the values, and turning them into text is only tested.
 
 The compiler also ensures that reading, planning and reporting use no clock, random numbers or other
-outside input, so the same file gets the same plan.
+outside input, so the same file and options get the same plan.
 
 **Only tested:**
-- That the three choices above are the best, with up to eight antennas. Small sites are compared with
+- That the four choices above are the best, with up to eight antennas. Small sites are compared with
   a model that tries every assignment and every aim. Larger ones are compared with a plain search: up
-  to 300 customers for five antennas, 200 for six and 60 for eight. The bounds that let the search
+  to 300 customers for five antennas, 200 for six and 60 for eight, or if they're mounted, 150 for
+  three, 50 for six and 20 for eight. The bounds that let the search
   skip cuts of the ring are compared with every cut that they cover, on sites of up to 100 customers.
 - That reordering up to eight antennas, or turning the site a quarter turn, changes neither the number
-  served, the shares nor the rooms.
+  served, the shares nor the rooms. Reordering doesn't change the number turned either.
+- With up to eight antennas and no `--turns`, that a plan that has been carried out needs no more turns.
+- With up to fourteen antennas, that a plan that turns anything serves more than `--turns 0`, and with
+  up to eleven, that equal antennas swing the least.
 - With nine to twelve antennas, that the plan serves the most in the orders that are tried, and the
   most in any order unless it says otherwise. Also that, in those orders, no load can be lowered and
   no room widened without hurting an antenna that's no better off, or leaving another as badly off.
 - How many customers the missing orders cost. On the test sites it's under 1% in all with nine to
   twelve antennas. With sixteen that each suit one hamlet it's about 1% in all, but 10% on one site.
 - With nine to twenty antennas, that none is switched off while it could serve someone who's left out
-  between the others' groups.
+  between the others' groups. With mounted antennas and options, that's tested for nine and fourteen.
 - That the search always ends, and always passes the check.
-- Reading the site, and printing the plan. A script checks every printed line by trigonometry, on 600
-  small sites and on a few of up to 100,000 customers.
+- Reading the site and the options, and printing the plan, including "keep as mounted" and "turn
+  from". A script checks every printed line by trigonometry, on 1,200 small sites and on a few of up
+  to 100,000 customers.
