@@ -1,12 +1,18 @@
 # Notes
 
 ## Open questions about the spec
-- **Should the swing decide which antenna is turned?** Taken as no. The ticket only shares out the new
-  aims among the antennas that are turned. So of two equal antennas, a plan may turn one a long way
-  and switch off the other, which was nearer. It's one climb either way.
+- **What should `--whole` do with an aim that can't be rounded safely?** Rounding moves an aim by up to
+  half a degree. Where it has less room than that to spare, rounding would lose a customer, touch a
+  forbidden direction or go below `--room`. Rules 1, 4, 5 and 13 outrank the ticket, so that aim keeps
+  its hundredths, and nothing else on its line marks it. **Don't round such an aim by hand.** To have
+  every aim whole, the groups would have to change, and some plans would serve fewer.
+- **With `--whole`, are the rooms in rules 8 and 9 those before rounding?** Taken as yes, since the
+  ticket has the groups chosen as they are without it, and any rounding gives up some room. So where
+  two plans tie, reordering the antennas' lines can change a printed room, by less than a degree.
 
 ## Rules that must always hold
-These hold for kept antennas too. "Within the options" means within `--turns` and `--room`.
+These hold for kept antennas too, and with `--whole`. "Within the options" means within `--turns` and
+`--room`. The rooms in rules 8 and 9 are those that the groups are chosen by, before any rounding.
 1. Every served customer is inside their antenna's beam, and within its range.
 2. Every customer belongs to exactly one antenna, or is left out with a true reason.
 3. No antenna has more customers than its capacity.
@@ -31,6 +37,7 @@ These hold for kept antennas too. "Within the options" means within `--turns` an
 15. A plan that turns anything serves more than `--turns 0` would.
 16. Turned antennas of equal width, range and capacity share out their new aims so as to swing the
     fewest degrees in all, each the shorter way round.
+17. With `--whole`, a plan serves just as many customers as without it, and turns no more antennas.
 
 ## Other rules
 - Every customer is the same load, so a capacity is a number of customers.
@@ -56,6 +63,13 @@ These hold for kept antennas too. "Within the options" means within `--turns` an
   are listed clockwise across its beam, and as in the file where their printed bearings are equal.
 - `forbid 0 360` forbids every direction. Any other arc whose ends meet is a single direction.
 - Switching a mounted antenna off isn't a turn, and nor is aiming one that isn't mounted.
+- The swing doesn't decide which antenna is turned. So of two equal antennas, a plan may turn one a
+  long way and switch off the other, which was nearer.
+- With `--whole`, a new aim goes to the nearest whole degree, and clockwise from exactly half. If that
+  would break a rule above, it goes to the whole degree on its other side, and if that would too, it
+  isn't rounded.
+- With `--whole`, rule 16 is about the printed aims. So equal antennas trade aims, each with its group,
+  if rounding makes that a shorter swing in all, but not if it's only as short.
 - "Cut off" is only said of a customer who is at least `--room` inside both edges of that beam. Failing
   that, "too near its edge" names the first antenna in the file that faces them, reaches them and isn't
   full. The other reasons take no account of the options.
