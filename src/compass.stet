@@ -27,6 +27,14 @@ pub fn clockwise(from: Tick, to: Tick) -> Tick {
   if to >= from { to - from } else { to - from + full_turn }
 }
 
+// Returns the nearest whole degree, which is the clockwise one from exactly half, and then the one
+// on the tick's other side.
+pub fn whole_degrees_beside(tick: Tick) -> [Tick; 2] {
+  past = tick % ticks_per_degree
+  (behind, ahead) = (tick - past, direction(tick - past + ticks_per_degree))
+  if 2 * past < ticks_per_degree { [behind, ahead] } else { [ahead, behind] }
+}
+
 // Returns the first whole tick that isn't before this bearing. It may be a full turn.
 pub fn Bearing.ceiling(self) -> Angle {
   claim @tick <= result <= @tick + 1 and (result == @tick) == @is_exact

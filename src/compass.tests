@@ -19,6 +19,10 @@ test "arcs that only touch overlap" {
   expect not across_north.overlaps(Arc { start: 10_01, span: 339_98 })
 }
 
+expect whole_degrees_beside(22_49) == [22_00, 23_00]
+expect whole_degrees_beside(22_50) == [23_00, 22_00]
+expect whole_degrees_beside(359_50) == [0, 359_00]
+
 expect in_degrees(5) == "0.05°"
 expect in_degrees(359_90) == "359.90°"
 

@@ -1,4 +1,4 @@
-// aim [--turns N] [--room DEGREES] [SITE]
+// aim [--turns N] [--room DEGREES] [--whole] [SITE]
 //
 // Reads a site from the named file, or from standard input if there's none, and prints its plan.
 import cli
@@ -21,6 +21,7 @@ data Options {
   site: cli.FileOrDash?,
   turns: Turns?,   // turn at most N mounted antennas (no limit by default)
   room: Room = 0,  // the least room for error of every antenna that's on
+  whole: Bool,     // round each new aim to a whole degree, unless it has too little room for that
 }
 
 type Room = Degrees where 0 <= it <= 180
@@ -42,7 +43,12 @@ fn main() -> u8 {
     }
   }
 
-  limits = Limits { max_turns: options.turns, min_room: options.room.units }
+  limits = Limits {
+    max_turns: options.turns,
+    min_room: options.room.units,
+    rounds_aims: options.whole,
+  }
+
   text = report.describe(site, planner.make_plan(site, limits), limits)
   io.with_stdout(add => add(text)) catch e {
     return io.report(3, "aim: the output is incomplete: {e}")

@@ -4,6 +4,7 @@
 // certain.
 import ./fairness { Draft }
 import ./plans { Limits, Plan, is_safe, is_within, passes_check, passes_limits_check }
+import ./rounding { with_whole_aims }
 import ./scores { max_antennas }
 import ./search { Search }
 import ./sites { Site }
@@ -27,7 +28,8 @@ pub fn make_plan(site: Site, limits: Limits = Limits {}) -> Outcome uses nothing
     draft.make_fairer(site, edit search)
   }
 
-  plan = draft.plan
+  var plan = draft.plan
+  if limits.rounds_aims { plan = with_whole_aims(site, plan, limits.min_room) }
   if not passes_check(site, plan) { panic("the search made a plan that breaks the rules") }
   if not passes_limits_check(site, limits, plan) {
     panic("the search made a plan beyond the limits")

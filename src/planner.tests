@@ -388,3 +388,29 @@ test "nine mounted antennas serve the most within the limits, unless the plan sa
   expect outcome.plan.served() == most
     or (outcome.plan.served() < most and not outcome.is_certainly_fullest)
 }
+
+fn Plan.groups(self) -> Set<List<Bool>> {
+  Set.of(List.filled_by(@aims.size, i => @served_by.map(server => server == i)))
+}
+
+type UpToTen = Int where 1 <= it <= 10
+
+test "whole aims serve the same groups, turn no more, and leave a kept antenna alone" (
+  seed: u32,
+  antennas: UpToTen,
+) {
+  (site, limits) = (mounted_site(seed, antennas, 14), random_limits(seed))
+  exact = make_plan(site, limits).plan
+  whole = make_plan(site, Limits { ..limits, rounds_aims: true }).plan
+  expect whole.groups() == exact.groups() and whole.turns(site) <= exact.turns(site)
+  for index, antenna in site.antennas {
+    aim = exact.aims[index] else continue
+    if aim.bearing == antenna.aimed {
+      expect whole.aims[index] == aim
+    } else if aim.room >= limits.min_room + 50 {
+      server = whole.served_by[exact.served_by.find(index) else panic("it has a customer")]
+      expect server is some(heir)
+        and whole.aims[heir]?.bearing == (aim.bearing + 50) / 100 * 100 % 360_00
+    }
+  }
+}

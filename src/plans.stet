@@ -13,7 +13,7 @@ pub data Plan {
 }
 
 // What the options ask of a plan, beyond the rules.
-pub data Limits { max_turns: Turns? = none, min_room: Angle = 0 }
+pub data Limits { max_turns: Turns? = none, min_room: Angle = 0, rounds_aims: Bool = false }
 pub type Turns = Int where it >= 0
 
 pub fn Plan.load(self, antenna: Size) -> Size { @served_by.count(server => server == antenna) }
@@ -44,7 +44,7 @@ pub fn beam(width: Width, middle: Int) -> Arc {
   Arc { start: direction(middle - width / 2), span: width }
 }
 
-fn first_edge(width: Width, aim: Aim) -> Position { edge(beam(width, aim.bearing).start) }
+pub fn first_edge(width: Width, aim: Aim) -> Position { edge(beam(width, aim.bearing).start) }
 
 // The rules. Those about where a beam points hold for every aim within the room for error.
 pub spec fn is_safe(site: Site, plan: Plan) -> Bool {

@@ -54,6 +54,12 @@ test "every reason is true within any limits" (seed: u32, antennas: AntennaCount
   expect_true_reasons(mounted(random_site(seed, antennas, 14), seed), random_limits(seed))
 }
 
+test "every reason is true of whole aims" (seed: u32, antennas: AntennaCount) {
+  limits = Limits { ..random_limits(seed), rounds_aims: true }
+  expect_true_reasons(random_site(seed, antennas, 14), limits)
+  expect_true_reasons(mounted(random_site(seed, antennas, 14), seed), limits)
+}
+
 fn expect_true_reasons(site: Site, limits: Limits = Limits {}) {
   plan = make_plan(site, limits).plan
   for entry in left_out(site, plan, limits) {

@@ -78,6 +78,11 @@ fn Stop.kept_aim(self, width: Width, span: Int, bearing: Tick) -> Aim? {
   Aim { bearing, room: min(behind - least, most - behind) }
 }
 
+// Returns the room for error that this customer alone leaves a beam whose middle is at `bearing`.
+pub fn Stop.room_at(self, width: Width, bearing: Tick) -> Angle? {
+  @kept_aim(width, @bearing.ceiling() - @bearing.tick, bearing)?.room
+}
+
 // Says whether the beam holds all of `covered` and nothing forbidden, whatever its error.
 spec fn is_good_aim(forbidden: [Arc], width: Width, covered: Arc, aim: Aim) -> Bool {
   (every middle in aim.bearing - aim.room..=aim.bearing + aim.room {
