@@ -8,6 +8,7 @@ import ./rounding { with_whole_aims }
 import ./scores { max_antennas }
 import ./search { Search }
 import ./sites { Site }
+import ./swings { with_least_swing }
 
 pub data Outcome { plan: Plan, is_certainly_fullest: Bool }
 
@@ -29,7 +30,11 @@ pub fn make_plan(site: Site, limits: Limits = Limits {}) -> Outcome uses nothing
   }
 
   var plan = draft.plan
-  if limits.rounds_aims { plan = with_whole_aims(site, plan, limits.min_room) }
+  if limits.rounds_aims {
+    // Rounding can change which way of sharing out the aims swings the least.
+    plan = with_least_swing(site, with_whole_aims(site, plan, limits.min_room), keeps_ties: true)
+  }
+
   if not passes_check(site, plan) { panic("the search made a plan that breaks the rules") }
   if not passes_limits_check(site, limits, plan) {
     panic("the search made a plan beyond the limits")

@@ -153,15 +153,18 @@ test "once a plan is carried out, the next serves as many and turns none" (
   seed: u32,
   antennas: UpToEight,
 ) {
-  var site = mounted_site(seed, antennas, 30)
-  limits = Limits { min_room: random_limits(seed).min_room }
-  first = make_plan(site, limits).plan
-  for index, aim in first.aims {
-    if aim is some(planned) { site.antennas[index].aimed = planned.bearing }
-  }
+  site = mounted_site(seed, antennas, 30)
+  for rounds_aims in [false, true] {
+    limits = Limits { min_room: random_limits(seed).min_room, rounds_aims }
+    first = make_plan(site, limits).plan
+    var done = copy site
+    for index, aim in first.aims {
+      if aim is some(planned) { done.antennas[index].aimed = planned.bearing }
+    }
 
-  second = merit_for(site, limits)
-  expect second.served == first.served() and second.turns == 0
+    second = merit_for(done, limits)
+    expect second.served == first.served() and second.turns == 0
+  }
 }
 
 // A quarter turn keeps positions whole, and moves due north to another part of the site.
@@ -337,7 +340,8 @@ fn large_mounted_site(seed: u32, antennas: Int) -> Site {
 
 test "past eight mounted antennas, none is wasted within the limits" {
   seed = u32(each(0..25))
-  expect not wastes_an_antenna(large_mounted_site(seed, each(9, 14)), random_limits(seed))
+  limits = Limits { ..random_limits(seed), rounds_aims: each(false, true) }
+  expect not wastes_an_antenna(large_mounted_site(seed, each(9, 14)), limits)
 }
 
 test "at any size, a plan that turns anything serves more than one with no turns" {
@@ -353,7 +357,7 @@ test "at any size, a plan that turns anything serves more than one with no turns
 test "at any size, turned antennas of one kind swing the least" {
   seed = u32(each(0..12))
   site = mounted(with_kinds(even_site(seed, each(6, 10), 30), 2), seed)
-  plan = make_plan(site).plan
+  plan = make_plan(site, Limits { rounds_aims: each(false, true) }).plan
   for kind in site.antennas[..2] {
     var today = List<Int>(), planned = List<Int>()
     for index, antenna in site.antennas {
@@ -413,4 +417,15 @@ test "whole aims serve the same groups, turn no more, and leave a kept antenna a
         and whole.aims[heir]?.bearing == (aim.bearing + 50) / 100 * 100 % 360_00
     }
   }
+}
+
+// The aims are 90.29° and 270.29°, which round to just the other side of a quarter turn.
+test "equal antennas trade aims if rounding makes that a shorter swing, and not if it ties" {
+  (north, south, servers) = each(("0.2", "180.2", [0, 1]), ("0", "180", [1, 0]))
+  site = site_file.parse(
+    "antenna a width 30 range 999 capacity 1 aimed {north}\ncustomer east 200 -1\n"
+      + "antenna b width 30 range 999 capacity 1 aimed {south}\ncustomer west -200 1"
+  )
+  expect make_plan(site).plan.served_by == [1, 0]
+  expect make_plan(site, Limits { rounds_aims: true }).plan.served_by == [servers[0], servers[1]]
 }

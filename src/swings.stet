@@ -7,7 +7,8 @@ import ./sites { Site }
 type End { antenna: Size, bearing: Tick }
 
 // Each group goes with its aim, so the number served, the shares and the rooms don't change.
-pub fn with_least_swing(site: Site, take plan: Plan) -> Plan {
+// With `keeps_ties`, a kind whose aims are shared out as well as they can be is left as it is.
+pub fn with_least_swing(site: Site, take plan: Plan, keeps_ties: Bool = false) -> Plan {
   indexes = List.filled_by(site.antennas.size, i => Size(i))
   turned = indexes.filter(i => is_turned(site.antennas[i], plan.aims[i]))
   if turned.size < 2 { return plan }
@@ -17,6 +18,10 @@ pub fn with_least_swing(site: Site, take plan: Plan) -> Plan {
     mounts = clockwise_ends(alike, i => site.antennas[i].aimed)
     targets = clockwise_ends(alike, i => plan.aims[i]?.bearing)
     shift = best_shift(mounts, targets)
+    if keeps_ties and shifted_swing(mounts, targets, shift) == own_swing(mounts, targets) {
+      continue
+    }
+
     for i, mount in mounts {
       target = targets[(i + shift) % targets.size]
       heirs[target.antenna] = mount.antenna
@@ -38,16 +43,22 @@ fn clockwise_ends(antennas: [Size], bearing_of: fn(Size) -> Tick?) -> List<End> 
 // Two antennas that pass each other could trade aims and swing no farther. So some best pairing
 // keeps their order around the mast, and all that's left to choose is where it starts.
 fn best_shift(mounts: [End], targets: [End]) -> Int {
-  totals = List.filled_by(targets.size, shift => {
-    var total = 0
-    for i, mount in mounts {
-      total += swing(mount.bearing, targets[(i + shift) % targets.size].bearing)
-    }
-
-    total
-  })
-
+  totals = List.filled_by(targets.size, shift => shifted_swing(mounts, targets, shift))
   totals.find_min_by(total => total) else panic("a kind has an antenna")
+}
+
+fn shifted_swing(mounts: [End], targets: [End], shift: Int) -> Int {
+  var total = 0
+  for i, mount in mounts {
+    total += swing(mount.bearing, targets[(i + shift) % targets.size].bearing)
+  }
+
+  total
+}
+
+// Returns the swing in all if each antenna keeps the aim that it has in the plan.
+fn own_swing(mounts: [End], targets: [End]) -> Int {
+  shifted_swing(mounts.sorted_by(end => end.antenna), targets.sorted_by(end => end.antenna), 0)
 }
 
 fn swing(from: Tick, to: Tick) -> Tick { min(clockwise(from, to), clockwise(to, from)) }

@@ -32,6 +32,14 @@ test "nor has one of another width, range or capacity" {
   expect with_least_swing(mixed, plan) == plan
 }
 
+test "a tie can be left as it is, while another kind's aims are shared out again" {
+  (site, plan) = site_and_plan([(10_00, 40_00), (20_00, 30_00), (350_00, 170_00), (180_00, 10_00)])
+  var mixed = copy site
+  for edit antenna in mixed.antennas[2..] { antenna.range = 2 }
+  expect with_least_swing(mixed, plan).served_by == [1, 0, 3, 2]
+  expect with_least_swing(mixed, plan, keeps_ties: true).served_by == [0, 1, 3, 2]
+}
+
 type UpToSeven = Int where 1 <= it <= 7
 
 test "no other way to share out the aims swings less" (seed: u32, antennas: UpToSeven) {
