@@ -37,13 +37,13 @@ def total_swing(today, planned):
 
 
 class PrintedPlan:
-    def __init__(self, antennas, forbidden, customers, output, turns=None, room=0):
+    def __init__(self, antennas, forbidden, customers, output, turns=None, room=0, whole=False):
         """An antenna is its width, range and capacity, and then its bearing if it's mounted."""
         self.antennas = {
             name: Antenna(hundredths(w), r, c, hundredths(aimed[0]) % TURN if aimed else None)
             for name, (w, r, c, *aimed) in antennas.items()
         }
-        self.max_turns, self.min_room = turns, hundredths(room)
+        self.max_turns, self.min_room, self.is_whole = turns, hundredths(room), whole
         self.forbidden = [(hundredths(start), hundredths(end - start) % TURN) for start, end in forbidden]
         self.customers = {
             name: Customer(angle_of(east, north), east**2 + north**2, line)
@@ -119,16 +119,53 @@ class PrintedPlan:
             assert total_swing(today, planned) == min(total_swing(today, other) for other in itertools.permutations(planned))
 
     def check_room(self, name, beam):
-        """The beam can turn by its room either way. Unless it's kept, that's within a hundredth of all it can turn."""
+        """The beam can turn by its room either way. Unless it's kept or rounded, that's within a hundredth of all it can turn."""
+        clockwise, back = self.leeway(name, beam.aim)
+        assert min(clockwise, back) == beam.room >= 0, name
+        is_rounded = self.is_whole and beam.aim % 100 == 0
+        assert beam.aim == self.antennas[name].aimed or is_rounded or abs(clockwise - back) <= 1, name
+
+    def leeway(self, name, aim):
+        """Returns how far the beam could turn each way from this aim. One is negative if the aim isn't safe."""
         width = self.antennas[name].width
-        turns = [self.turn_into(name, member) for member in beam.members]
+        first_edge = (aim - width // 2) % TURN
+        turns = [(self.customers[member].angle - first_edge) % TURN for member in self.beams[name].members]
         clockwise, back = math.floor(min(turns)), math.floor(width - max(turns))
         for start, span in self.forbidden:
-            ahead = (start - beam.start) % TURN
+            ahead = (start - first_edge) % TURN
             clockwise = min(clockwise, ahead - width - 1)
             back = min(back, TURN - ahead - span - 1)
-        assert min(clockwise, back) == beam.room >= 0, name
-        assert beam.aim == self.antennas[name].aimed or abs(clockwise - back) <= 1, name
+        return clockwise, back
+
+    def check_rounding(self, exact):
+        """Compares this plan with the one without --whole, and returns what became of each aim."""
+        assert len(self.servers) == len(exact.servers) and len(self.turned) <= len(exact.turned)
+        outcomes, aims = [], {}
+        for name, beam in exact.beams.items():
+            heir = self.servers[beam.members[0]]
+            assert set(self.beams[heir].members) == set(beam.members), name
+            assert heir == name or (name in exact.turned and heir in exact.turned), name
+            assert self.antennas[heir][:3] == self.antennas[name][:3], name
+            nearest = (beam.aim + 50) // 100 * 100
+            other = nearest + (100 if nearest <= beam.aim else -100)
+            if beam.aim == self.antennas[name].aimed:
+                outcome, aims[name] = "kept", beam.aim
+            elif min(exact.leeway(name, nearest)) >= self.min_room:
+                outcome, aims[name] = "rounded", nearest % TURN
+            elif min(exact.leeway(name, other)) >= self.min_room:
+                outcome, aims[name] = "rounded the other way", other % TURN
+            else:
+                outcome, aims[name] = "not rounded", beam.aim
+            assert self.beams[heir].aim == aims[name], name
+            outcomes.append(outcome)
+
+        # Equal antennas only trade aims to swing less.
+        for kind in {self.antennas[name][:3] for name in exact.turned}:
+            alike = [name for name in exact.turned if self.antennas[name][:3] == kind]
+            today = [self.antennas[name].aimed for name in alike]
+            own, printed = [aims[name] for name in alike], [self.beams[name].aim for name in alike]
+            assert own == printed or total_swing(today, printed) < total_swing(today, own), alike
+        return outcomes
 
     def check_group(self, name, across):
         """From its first customer to its last, a group has everyone in range, and nobody of another."""
