@@ -30,6 +30,10 @@ pub fn clockwise(from: Tick, to: Tick) -> Tick {
 // Returns the nearest whole degree, which is the clockwise one from exactly half, and then the one
 // on the tick's other side.
 pub fn whole_degrees_beside(tick: Tick) -> [Tick; 2] {
+  claim result[0] % 100 == 0 and result[1] % 100 == 0
+  claim clockwise(tick, result[0]) <= 50 or clockwise(result[0], tick) < 50
+  claim clockwise(tick, result[1]) <= 100 or clockwise(result[1], tick) <= 100
+
   past = tick % ticks_per_degree
   (behind, ahead) = (tick - past, direction(tick - past + ticks_per_degree))
   if 2 * past < ticks_per_degree { [behind, ahead] } else { [ahead, behind] }

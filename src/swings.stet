@@ -9,6 +9,11 @@ type End { antenna: Size, bearing: Tick }
 // Each group goes with its aim, so the number served, the shares and the rooms don't change.
 // With `keeps_ties`, a kind whose aims are shared out as well as they can be is left as it is.
 pub fn with_least_swing(site: Site, take plan: Plan, keeps_ties: Bool = false) -> Plan {
+  claim result.served() == (old plan).served()
+  claim every i, antenna in site.antennas {
+    if not is_turned(antenna, (old plan).aims[i]) { result.aims[i] == (old plan).aims[i] }
+  }
+
   indexes = List.filled_by(site.antennas.size, i => Size(i))
   turned = indexes.filter(i => is_turned(site.antennas[i], plan.aims[i]))
   if turned.size < 2 { return plan }
