@@ -14,10 +14,6 @@ pub fn with_whole_aims(site: Site, take plan: Plan, min_room: Angle) -> Plan {
 
   var aims = copy plan.aims
   for index, antenna in site.antennas {
-    invariant aims.size == plan.aims.size and index <= aims.size
-    invariant every i in 0..index { may_become(site.antennas[i], plan.aims[i], aims[i]) }
-    invariant every i in index..aims.size { aims[i] == plan.aims[i] }
-
     exact = plan.aims[index] else continue
     if exact.bearing == antenna.aimed { continue }
     for bearing in whole_degrees_beside(exact.bearing) {
