@@ -8,7 +8,7 @@
   every aim whole, the groups would have to change, and some plans would serve fewer.
 - **With `--whole`, are the rooms in rules 8 and 9 those before rounding?** Taken as yes, since the
   ticket has the groups chosen as they are without it, and any rounding gives up some room. So where
-  two plans tie, reordering the antennas' lines can change a printed room, by less than a degree.
+  two plans tie, reordering the antennas' lines can change a printed room, by up to half a degree.
 
 ## Rules that must always hold
 These hold for kept antennas too, and with `--whole`. "Within the options" means within `--turns` and

@@ -41,6 +41,7 @@ antenna that isn't mounted.
 |-|-|
 | `--turns N` | Turn at most N mounted antennas. By default there's no limit. |
 | `--room DEGREES` | Give every antenna that's on, mounted or not, at least this room for error. It's from 0 to 180, in hundredths, and 0 by default. |
+| `--whole` | Round each new aim to a whole degree, unless it has too little room for that. See below. |
 
 `tmp/main examples/hilltop.site --turns 1` prints:
 
@@ -65,6 +66,22 @@ antenna that isn't mounted.
 A mounted antenna that's off says `switch off, not clear of forbidden directions` if its beam, widened
 on each side by `--room`, overlaps or touches one. A customer who is in a beam, but less than `--room`
 from its edge, may be left out as `too near its edge`.
+
+## Aims in whole degrees
+With `--whole`, the groups are chosen just as they are without it. Then each new aim, for an antenna
+that's turned or isn't mounted, is rounded to the nearest whole degree, and clockwise from exactly
+half. Its beam, its room for error and the reasons for those left out all go by the printed aim. A kept
+antenna's line doesn't change. In the plan above, the turned antenna's becomes:
+
+    south: aim 232.00° ± 18.56°, beam 202.00° to 262.00°, load 2 of 4, turn from 190.00°
+
+**An aim isn't rounded if that would lose a customer, touch a forbidden direction or leave less than
+`--room`.** It goes to the whole degree on its other side if that's safe. Otherwise it keeps its
+hundredths, and shouldn't be rounded by hand either. That only happens to an aim with less than half a
+degree of room beyond `--room`.
+
+Turned antennas of equal width, range and capacity trade aims, each with its group, if rounding makes
+that a shorter swing in all.
 
 ## The site file
 Each line is one of these, and a word that begins with `#` starts a comment. Lines end with LF or
@@ -93,6 +110,9 @@ closed pipe, as with `| head`, ends it quietly with 141.
 Which antenna has which share or room doesn't count. Where plans are equal on all four it prints
 one of them, and always the same one for the same file and options. Turned antennas of equal width,
 range and capacity share out their new aims so as to swing the fewest degrees in all.
+
+With `--whole`, the rooms in this section are those before rounding. So where two plans tie, the order of
+the antennas' lines can change a printed room by up to half a degree.
 
 With up to eight antennas, the plan is the best by that order, so reordering the antennas' lines
 never changes the number served or turned, the sorted shares or the sorted rooms. With more than eight,
@@ -131,6 +151,10 @@ that keep these rules, and a plan that fails it stops the program.
 - Given a group's first customer and how far it stretches, the aim for it is safe, no other has more
   room, and one is found if there is any. A kept antenna's aim is exactly its bearing, with all the
   room that's safe there and no more. That the search asks about the right groups is only tested.
+- The rounding for `--whole` leaves every customer with their antenna, and changes no antenna that's
+  kept or off. Any other aim stays as it is, or goes to a whole degree beside it. Sharing out the aims
+  again serves as many, and only changes the aims of antennas that were turned already. That an aim
+  goes to the nearest degree whenever that's safe, with all the room that it has there, is only tested.
 - The ranks that the search gives to shares compare exactly as the shares do.
 - The list of those left out has everyone who isn't served, once each, and nobody else, and each
   reason is true. For one who is "cut off", the proof only shows that the antenna has them at least
@@ -156,6 +180,8 @@ outside input, so the same file and options get the same plan.
 - With up to eight antennas and no `--turns`, that a plan that has been carried out needs no more turns.
 - With up to fourteen antennas, that a plan that turns anything serves more than `--turns 0`, and with
   up to eleven, that equal antennas swing the least.
+- That `--whole` gives the same groups as without it, and that its printed aims swing the least. A script
+  compares the two plans by trigonometry, on 400 small sites and one of 100,000 customers.
 - With nine to twelve antennas, that the plan serves the most in the orders that are tried, and the
   most in any order unless it says otherwise. Also that, in those orders, no load can be lowered and
   no room widened without hurting an antenna that's no better off, or leaving another as badly off.
