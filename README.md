@@ -138,33 +138,34 @@ seconds or more, a hundred with 1,000 took 30, and four with a million took abou
 that keep these rules, and a plan that fails it stops the program.
 - Every served customer has one antenna, and is inside its beam and within its range.
 - No antenna is over its capacity, and no beam overlaps a forbidden direction.
-- Both still hold for every aim, in hundredths of a degree, within the room for error.
+- Those two rules still hold if an aim is off by any hundredths of a degree within its room for error.
 - Every antenna that's on has at least the room that `--room` asks for.
-- No more mounted antennas than `--turns` allows are on at any bearing but exactly their own.
+- No more antennas are turned than `--turns` allows.
 - Each group is consecutive across its beam, also across due north. Whoever stands between two of
   an antenna's customers is its customer too, or else is out of its range and left out.
 
-**Proved,** for calls that return:
-- Comparing directions by cross products gives a consistent order.
-- A customer's bearing lies between the edges for two neighboring hundredths of a degree. That those
-  edges point where they should is tested, for all 36,000, and every rule about bearings rests on it.
-- Given a group's first customer and how far it stretches, the aim for it is safe, no other has more
-  room, and one is found if there is any. A kept antenna's aim is exactly its bearing, with all the
-  room that's safe there and no more. That the search asks about the right groups is only tested.
-- The rounding for `--whole` leaves every customer with their antenna, and changes no antenna that's
-  kept or off. Any other aim stays as it is, or goes to a whole degree beside it. Sharing out the aims
-  again serves as many, and only changes the aims of antennas that were turned already. That an aim
-  goes to the nearest degree whenever that's safe, with all the room that it has there, is only tested.
-- The ranks that the search gives to shares compare exactly as the shares do.
-- The list of those left out has everyone who isn't served, once each, and nobody else, and each
-  reason is true. For one who is "cut off", the proof only shows that the antenna has them at least
-  `--room` inside both edges, reaches them and isn't full. That another group is in the way is only
-  tested.
-- The count of turns is right, and so is the choice of "not clear of forbidden directions" for an
-  antenna that's off.
-- The report is only given a plan that keeps the rules above. Each antenna's list has just its
-  customers, with their own bearings, and its beam's edges are those of the beam that was checked.
-  These proofs stop at the values, and turning them into text is only tested.
+**Proved,** whenever there's a plan:
+- Everyone who isn't served is listed as left out, once, with a true reason, and nobody else is. For
+  "cut off", it's proved that the antenna reaches them, isn't full, and has them at least `--room` inside
+  both edges. That another group is in the way is only tested.
+- Each antenna's list has just its customers, with their own bearings. Its beam's edges are those that
+  were checked.
+- The count of turns is right. An antenna that's off says "not clear of forbidden directions" exactly
+  when it should.
+- For a given stretch of bearings, a safe aim is found if there is one. Before any rounding by `--whole`,
+  no other aim has more room. A kept antenna has exactly its bearing, and all the room that's safe there.
+  That the search asks about the right stretch for each group is only tested.
+- Rounding for `--whole` leaves every customer with their antenna, and changes no antenna that's kept or
+  off. Any other aim stays as it is, or goes to a whole degree beside it. That it goes to the nearest
+  whenever that's safe, with all the room that it has there, is only tested.
+- When equal antennas trade aims, just as many customers are served, and no more antennas are turned.
+- The numbers that loads are ranked by compare exactly as their shares of capacity do.
+- Directions compare in one consistent order around the mast, and a customer's bearing is the hundredth
+  of a degree that they fall in by that order.
+
+**Both lists rest on things that are only tested.** One is that the order really runs clockwise from due
+north, and that each hundredth of a degree points where it should. All 36,000 are compared with
+trigonometry. The others are reading the site and the options, and turning the plan into text.
 
 The compiler also ensures that reading, planning and reporting use no clock, random numbers or other
 outside input, so the same file and options get the same plan.
