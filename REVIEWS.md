@@ -70,3 +70,90 @@ README.md or NOTES.md allows each of these, but it could hurt a user.
    minutes for six unmounted antennas of capacity 3333. As width/range, they were 60/1040, 60/610, 90/890,
    90/610, 60/1090 and 60/610. As many customers scattered at random took 12 seconds. Eight mounted
    antennas of 120° took up to a minute for 1,000 or 2,000 customers.
+
+## 2027-01-09, a second look
+I found two minor bugs, both on masts of more than eight mounted antennas. I found no unsafe plan, false
+reason or panic.
+
+### What I tried
+The review above compared only small sites with a search of its own, so I looked at larger ones, at more
+antennas, and at plans that have been carried out.
+- 8,400 sites of 2 to 8 antennas, against a plain search written for this review. They had up to 900
+  customers for two antennas, 300 for five and 90 for eight. The number served, turns, shares and rooms
+  were always the best.
+- 9,600 sites of 9 to 11 antennas, against the same search. Nine served one too few, and all nine warned.
+  21 turned one antenna too many.
+- 1,600 sites of 1,000 to 4,000 customers, each also shuffled and given a quarter turn, and run with
+  `--whole`. The plans were as good. One more passed my limit of 30 seconds, and wasn't checked.
+- 3,500 plans written back into their sites and run again, half of them with `--whole`. Up to eight
+  antennas, rule 14 of NOTES.md always held.
+- 2,300 sites of 7 to 24 antennas, timed, and checked by test/plan_check.py.
+- Names that look alike, stray characters, repeated options, closed input and output, links, a file cut
+  short, a site given twice, and the program piped into itself.
+
+### Bug 1: a needless turn or a lost customer, only when due north lies between two neighbors
+Run this site with `--room 7`:
+
+    antenna a width 60 range 10 capacity 1 aimed 160
+    antenna b width 20 range 10 capacity 2 aimed 300
+    antenna c width 30 range 10 capacity 5 aimed 270
+    antenna d width 30 range 10 capacity 28 aimed 140
+    antenna e width 120 range 10 capacity 2 aimed 220
+    antenna f width 30 range 10 capacity 5 aimed 120
+    antenna g width 45 range 10 capacity 5 aimed 190
+    antenna h width 120 range 10 capacity 2 aimed 75
+    antenna i width 120 range 10 capacity 2 aimed 40
+    antenna j width 90 range 10 capacity 1 aimed 120
+    antenna k width 30 range 10 capacity 5 aimed 35
+    customer ash -1 7
+    customer birch 3 7
+    customer cedar 4 6
+    customer elm 4 3
+    customer fir 7 1
+    customer hazel 2 0
+
+**Right:** all six are served, and nothing is turned. As they're mounted, `i` takes ash and birch, `k` takes
+cedar, `h` takes elm and fir, and `j` takes hazel. The program prints just that if you delete `b`, which
+faces nobody.
+**Seen:** `Turning 1 of 11`, with no warning. With `--turns 0` too, it leaves out ash, and warns that
+another order may serve more.
+
+NOTES.md allows a plan that isn't the best past eight antennas. But SPEC.md and rule 6 say that customers
+on either side of due north are neighbors like any others, and here they aren't. I rotated the whole site
+by each of the 360 whole degrees. It went wrong in the 32 that put due north between ash and birch, and
+was right in the other 328. It's rare: I cut this site down from one of the two in point 1 below.
+
+### Bug 2: twelve mounted antennas and 2,000 customers take over two minutes
+This Python prints a site with three tiers of four sectors, and customers scattered at random. Run it with
+no options.
+
+    from math import cos, sin
+    from random import Random
+    for r, first in (1000, 45), (500, 0), (750, 15):
+        for b in range(first, 360, 90):
+            print(f"antenna a{b} width 90 range {r} capacity 500 aimed {b}")
+    rng = Random(1)
+    for i in range(2000):
+        r, t = 990 * rng.random() ** 0.5, 6.2832 * rng.random()
+        print(f"customer c{i}", round(r * sin(t)), round(r * cos(t)))
+
+**Right:** a plan in seconds, since a real mast could be like this. The same site takes 5.6 seconds without
+`aimed`, and serves everyone. With `--turns 0` it takes 1.6.
+**Seen:** 129 seconds on an idle machine, with no sign of progress. The plan keeps the safety rules.
+
+README.md only says that mounted antennas take longer, and "5 to 20 seconds or more" for twelve with 600
+customers. It isn't rare. Of 164 such masts, with 600 to 1,500 customers, 22 took 25 seconds or more and
+six took over a minute, with four running at once. Two of those six had only nine antennas.
+
+### For the owner to decide
+The six points in the review above are still open. These are new.
+
+1. **Past eight antennas, a plan that has been carried out can ask for another climb.** Rule 14 stops at
+   eight. Of 2,338 larger plans that I wrote back as `aimed`, two turned an antenna again to serve no more
+   customers. With `--turns 0`, they served one or two fewer than the mast already did. Both warned, but
+   only that another order may serve more.
+2. **A file that's cut short can lose a forbidden arc, with no warning.** The last line needs no line end.
+   Take `antenna a width 20 range 9 capacity 2`, `customer p 0 5` and `forbid 340 10`. If the file stops
+   after `forbid 340`, that's read as one direction, and the beam is `350.01° to 10.01°`, nearly all of it
+   in the arc. The plan doesn't list the forbidden directions, so nothing shows it. A cut can likewise
+   shorten a coordinate or drop an `aimed`. Should the plan say what it kept clear of?
