@@ -481,6 +481,80 @@ test "the reasons speak of the beams at their whole aims" with scenarios {
   expect_plan("--whole", site, plan)
 }
 
+test "an aim that can't be rounded is marked" with scenarios {
+  site = """
+    antenna north width 45.5 range 99 capacity 3
+    customer ash 0 7
+    customer birch 5 5
+    """
+  plan = """
+    Serving 2 of 2 customers.
+
+    north: aim 22.50° ± 0.25°, beam 359.75° to 45.25°, load 2 of 3, too tight to round
+      ash at 0.00°
+      birch at 45.00°
+    """
+  expect_plan("--whole", site, plan)
+}
+
+test "the mark follows a turn, and isn't for a kept aim or a plan without --whole" with scenarios {
+  site = """
+    antenna north width 45.5 range 99 capacity 2 aimed 130
+    antenna south width 30 range 99 capacity 2 aimed 180.25
+    antenna west width 20 range 99 capacity 1
+    customer ash 0 7
+    customer birch 5 5
+    customer cedar 0 -9
+    customer elm -9 1
+    """
+  whole = """
+    Serving 4 of 4 customers.
+    Turning 1 of 2 mounted antennas.
+
+    north: aim 22.50° ± 0.25°, beam 359.75° to 45.25°, load 2 of 2, turn from 130.00°, too tight to round
+      ash at 0.00°
+      birch at 45.00°
+
+    south: aim 180.25° ± 14.75°, beam 165.25° to 195.25°, load 1 of 2, keep as mounted
+      cedar at 180.00°
+
+    west: aim 276.00° ± 9.65°, beam 266.00° to 286.00°, load 1 of 1
+      elm at 276.34°
+    """
+  exact = """
+    Serving 4 of 4 customers.
+    Turning 1 of 2 mounted antennas.
+
+    north: aim 22.50° ± 0.25°, beam 359.75° to 45.25°, load 2 of 2, turn from 130.00°
+      ash at 0.00°
+      birch at 45.00°
+
+    south: aim 180.25° ± 14.75°, beam 165.25° to 195.25°, load 1 of 2, keep as mounted
+      cedar at 180.00°
+
+    west: aim 276.35° ± 9.99°, beam 266.35° to 286.35°, load 1 of 1
+      elm at 276.34°
+    """
+  expect_plan("--whole", site, whole)
+  expect_plan("", site, exact)
+}
+
+test "a whole aim isn't marked, however little room it has" with scenarios {
+  site = """
+    antenna north width 46 range 99 capacity 5
+    customer ash 0 7
+    customer birch 5 5
+    """
+  plan = """
+    Serving 2 of 2 customers.
+
+    north: aim 23.00° ± 0.00°, beam 0.00° to 46.00°, load 2 of 5
+      ash at 0.00°
+      birch at 45.00°
+    """
+  expect_plan("--whole", site, plan)
+}
+
 test "--whole is in the help, and takes no value" with scenarios {
   with_tool(() => {
     expect run_command("--help").stdout.contains("--whole")
