@@ -1,3 +1,4 @@
+import ./model { even_site, mounted, random_limits, random_site }
 import ./planner { make_plan }
 import ./site_file
 
@@ -72,4 +73,25 @@ test "says if one that's off is mounted too near a forbidden direction" {
     "",
     "b: switch off, no customers",
   ]
+}
+
+type UpToFour = Int where 1 <= it <= 4
+
+test "with --whole every new aim is whole or marked, never both, and no other line is marked" (
+  seed: u32,
+  antennas: UpToFour,
+) {
+  bare = if seed % 2 == 0 { random_site(seed, antennas, 12) } else { even_site(seed, antennas, 60) }
+  site = mounted(bare, seed)
+  for rounds_aims in [false, true] {
+    limits = Limits { ..random_limits(seed), rounds_aims }
+    for line in describe(site, make_plan(site, limits), limits).lines() {
+      is_new_aim = line.contains(": aim ") and not line.contains("keep as mounted")
+      if rounds_aims and is_new_aim {
+        expect line.contains(".00° ±") != line.ends_with(", too tight to round")
+      } else {
+        expect not line.contains("too tight")
+      }
+    }
+  }
 }

@@ -78,10 +78,11 @@ class PrintedPlan:
         *angles, load, capacity, work = HEADING.fullmatch(heading).groups()
         aim, room, start, end = map(hundredths, angles)
         assert aim < TURN and room >= self.min_room, heading
+        mark = ", too tight to round" if self.is_whole and aim % 100 else ""
         if antenna.aimed is None:
-            assert work == "", heading
+            assert work == mark, heading
         else:
-            assert work == (", keep as mounted" if aim == antenna.aimed else f", turn from {antenna.aimed / 100:.2f}°"), heading
+            assert work == (", keep as mounted" if aim == antenna.aimed else f", turn from {antenna.aimed / 100:.2f}°{mark}"), heading
         assert (start, end) == ((aim - antenna.width // 2) % TURN, (aim + antenna.width // 2) % TURN), heading
         assert 0 < len(lines) == int(load) <= antenna.capacity == int(capacity), heading
 
