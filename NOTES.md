@@ -1,14 +1,7 @@
 # Notes
 
 ## Open questions about the spec
-- **What should `--whole` do with an aim that can't be rounded safely?** Rounding moves an aim by up to
-  half a degree. Where it has less room than that to spare, rounding would lose a customer, touch a
-  forbidden direction or go below `--room`. Rules 1, 4, 5 and 13 outrank the ticket, so that aim keeps
-  its hundredths, and nothing else on its line marks it. **Don't round such an aim by hand.** To have
-  every aim whole, the groups would have to change, and some plans would serve fewer.
-- **With `--whole`, are the rooms in rules 8 and 9 those before rounding?** Taken as yes, since the
-  ticket has the groups chosen as they are without it, and any rounding gives up some room. So where
-  two plans tie, reordering the antennas' lines can change a printed room, by up to half a degree.
+None.
 
 ## Rules that must always hold
 These hold for kept antennas too, and with `--whole`. "Within the options" means within `--turns` and
@@ -38,6 +31,8 @@ These hold for kept antennas too, and with `--whole`. "Within the options" means
 16. Turned antennas of equal width, range and capacity share out their new aims so as to swing the
     fewest degrees in all, each the shorter way round.
 17. With `--whole`, a plan serves just as many customers as without it, and turns no more antennas.
+18. With `--whole`, every new aim is either whole or marked `too tight to round`, and never both. No
+    other line is marked.
 
 ## Other rules
 - Every customer is the same load, so a capacity is a number of customers.
@@ -67,7 +62,9 @@ These hold for kept antennas too, and with `--whole`. "Within the options" means
   long way and switch off the other, which was nearer.
 - With `--whole`, a new aim goes to the nearest whole degree, and clockwise from exactly half. If that
   would break a rule above, it goes to the whole degree on its other side, and if that would too, it
-  isn't rounded.
+  keeps its hundredths. The groups never change to make an aim whole.
+- Plans are ranked by their rooms before rounding. So with `--whole`, where two plans tie, reordering the
+  antennas' lines can change a printed room, by up to half a degree.
 - With `--whole`, rule 16 is about the printed aims. So equal antennas trade aims, each with its group,
   if rounding makes that a shorter swing in all, but not if it's only as short.
 - "Cut off" is only said of a customer who is at least `--room` inside both edges of that beam. Failing

@@ -78,7 +78,9 @@ antenna's line doesn't change. In the plan above, the turned antenna's becomes:
 **An aim isn't rounded if that would lose a customer, touch a forbidden direction or leave less than
 `--room`.** It goes to the whole degree on its other side if that's safe. Otherwise it keeps its
 hundredths, and shouldn't be rounded by hand either. That only happens to an aim with less than half a
-degree of room beyond `--room`.
+degree of room beyond `--room`, and its line ends by saying so:
+
+    north: aim 22.50° ± 0.25°, beam 359.75° to 45.25°, load 2 of 2, turn from 130.00°, too tight to round
 
 Turned antennas of equal width, range and capacity trade aims, each with its group, if rounding makes
 that a shorter swing in all.
@@ -191,6 +193,6 @@ outside input, so the same file and options get the same plan.
 - With nine to twenty antennas, that none is switched off while it could serve someone who's left out
   between the others' groups. With mounted antennas and options, that's tested for nine and fourteen.
 - That the search always ends, and always passes the check.
-- Reading the site and the options, and printing the plan, including "keep as mounted" and "turn
-  from". A script checks every printed line by trigonometry, on 1,200 small sites and on a few of up
-  to 100,000 customers.
+- Reading the site and the options, and printing the plan, including "keep as mounted", "turn from"
+  and "too tight to round". A script checks every printed line by trigonometry, on 1,200 small sites
+  and on a few of up to 100,000 customers.

@@ -1,5 +1,5 @@
 // Writes a plan for people to read.
-import ./compass { Arc, Tick, clockwise, in_degrees }
+import ./compass { Arc, Tick, clockwise, in_degrees, ticks_per_degree }
 import ./planner { Outcome }
 import ./plans { Aim, Limits, Plan, always_avoids, avoids, beam, is_safe }
 import ./reasons { Reason, left_out }
@@ -24,7 +24,7 @@ pub fn describe(site: Site, outcome: Outcome, limits: Limits = Limits {}) -> Tex
     text.add("\n{antenna.name}: ")
     text.add(
       if plan.aims[index] is some(aim) {
-        describe_beam(site, plan, index, aim)
+        describe_beam(site, plan, index, aim, limits)
       } else if is_mounted_badly(site, antenna, limits) {
         "switch off, not clear of forbidden directions\n"
       } else {
@@ -52,13 +52,19 @@ fn is_mounted_badly(site: Site, antenna: Antenna, limits: Limits) -> Bool {
   not site.forbidden.all(arc => avoids(antenna.width, aim, arc))
 }
 
-fn describe_beam(site: Site, plan: Plan, index: Size, aim: Aim) -> Text {
+fn describe_beam(site: Site, plan: Plan, index: Size, aim: Aim, limits: Limits) -> Text {
   antenna = site.antennas[index]
   arc = beam(antenna.width, aim.bearing)
+  mark = if is_too_tight(antenna, aim, limits) { ", too tight to round" } else { "" }
   "aim {in_degrees(aim.bearing)} ± {in_degrees(aim.room)}, "
     + "beam {in_degrees(arc.start)} to {in_degrees(arc.end())}, "
-    + "load {plan.load(index)} of {antenna.capacity}{describe_work(antenna, aim)}\n"
+    + "load {plan.load(index)} of {antenna.capacity}{describe_work(antenna, aim)}{mark}\n"
     + describe_group(site, plan, index, arc)
+}
+
+// Says whether this is a new aim that the crew can't set in whole degrees, though they asked to.
+fn is_too_tight(antenna: Antenna, aim: Aim, limits: Limits) -> Bool {
+  limits.rounds_aims and aim.bearing != antenna.aimed and aim.bearing % ticks_per_degree != 0
 }
 
 fn describe_work(antenna: Antenna, aim: Aim) -> Text {
