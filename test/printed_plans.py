@@ -3,20 +3,15 @@
 import collections
 import random
 import re
-import resource
 
 from plan_check import PrintedPlan
-from runs import checked_plan, crowded_site, run, villages
+from runs import checked_plan, crowded_site, run, seconds_used, villages
 
 
 def check(*site):
     """Checks every rule on the printed plan, and returns the loads and the rooms."""
     plan = checked_plan(*site)
     return [len(beam.members) for beam in plan.beams.values()], [beam.room for beam in plan.beams.values()]
-
-
-def seconds_used():
-    return resource.getrusage(resource.RUSAGE_CHILDREN).ru_utime
 
 
 # Small sites give every reason, and groups across due north. Neither a second run nor moving the

@@ -1,6 +1,8 @@
 """Makes sites, and runs the built program on them."""
+import math
 import os
 import random
+import resource
 import subprocess
 
 from plan_check import PrintedPlan
@@ -14,6 +16,15 @@ def villages(count, scale):
         east, north = rng.choice(centers)
         customers[f"c{index}"] = (int(rng.gauss(east, 700)) * scale, int(rng.gauss(north, 700)) * scale)
     return customers
+
+
+def at(distance, angle):
+    return round(distance * math.sin(angle)), round(distance * math.cos(angle))
+
+
+def rings(count, distances=(400, 750, 950)):
+    """Evenly spread customers, who take turns at each distance. Every cut of the ring is about as good."""
+    return {f"c{i}": at(distances[i % len(distances)], 2 * math.pi * i / count) for i in range(count)}
 
 
 def crowded_site(rng):
@@ -50,4 +61,16 @@ def run(antennas, forbidden, customers, mast=(0, 0), whole=False, **options):
 def checked_plan(*site, **options):
     plan = PrintedPlan(*site, run(*site, **options), **options)
     plan.check()
+    return plan
+
+
+def seconds_used():
+    return resource.getrusage(resource.RUSAGE_CHILDREN).ru_utime
+
+
+def plan_within(seconds, *site, **options):
+    before = seconds_used()
+    plan = checked_plan(*site, **options)
+    took = seconds_used() - before
+    assert took < seconds, f"{took:.1f} s for {site[0]}, {options}"
     return plan

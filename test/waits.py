@@ -1,0 +1,11 @@
+#!/usr/bin/env python3
+"""Holds the built program to the times that README.md promises, on the sites where that's hardest."""
+from runs import plan_within, rings
+
+# Six mounted sectors over three rings.
+mounts = [(500, 29.43), (800, 60), (500, 120), (1500, 218.35), (800, 240), (1000, 300)]
+sectors = {f"a{i}": (120, reach, 600, aimed) for i, (reach, aimed) in enumerate(mounts)}
+plan = plan_within(2, sectors, [], rings(600), turns=3, room=2)
+assert (len(plan.servers), len(plan.turned)) == (530, 2)
+assert sorted(len(beam.members) for beam in plan.beams.values()) == [1, 71, 72, 193, 193]
+assert sorted(beam.room for beam in plan.beams.values()) == [242, 242, 1861, 1861, 5164]
