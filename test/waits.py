@@ -1,5 +1,7 @@
 #!/usr/bin/env python3
 """Holds the built program to the times that README.md promises, on the sites where that's hardest."""
+import random
+
 from runs import plan_within, rings
 
 # Six mounted sectors over three rings.
@@ -9,3 +11,13 @@ plan = plan_within(2, sectors, [], rings(600), turns=3, room=2)
 assert (len(plan.servers), len(plan.turned)) == (530, 2)
 assert sorted(len(beam.members) for beam in plan.beams.values()) == [1, 71, 72, 193, 193]
 assert sorted(beam.room for beam in plan.beams.values()) == [242, 242, 1861, 1861, 5164]
+
+# Any six antennas and 600 customers, with wide beams of mixed ranges over evenly spread customers.
+for seed in range(32):
+    rng = random.Random(seed)
+    if seed % 4:
+        reaches = rng.sample([500, 500, 800, 800, 1000, 1000], 6)
+        antennas = {f"a{i}": (120, reaches[i], 600, rng.choice([60 * i, rng.randrange(360)])) for i in range(6)}
+    else:
+        antennas = {f"a{i}": (rng.choice([120, 180]), rng.randint(600, 1100), rng.randint(60, 200)) for i in range(6)}
+    plan_within(2, antennas, [], rings(600), turns=rng.choice([None, 2, 3, 4]), room=rng.choice([0, 2]))
