@@ -27,6 +27,10 @@ def rings(count, distances=(400, 750, 950)):
     return {f"c{i}": at(distances[i % len(distances)], 2 * math.pi * i / count) for i in range(count)}
 
 
+def scattered(rng, count):
+    return {f"c{i}": at(990 * rng.random() ** 0.5, 6.2832 * rng.random()) for i in range(count)}
+
+
 def crowded_site(rng):
     """A small grid puts many customers on edges and in one direction, and a few are near an axis."""
     size = rng.choice([4, 12, 300])

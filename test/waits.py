@@ -2,7 +2,7 @@
 """Holds the built program to the times that README.md promises, on the sites where that's hardest."""
 import random
 
-from runs import plan_within, rings
+from runs import plan_within, rings, scattered
 
 # Six mounted sectors over three rings.
 mounts = [(500, 29.43), (800, 60), (500, 120), (1500, 218.35), (800, 240), (1000, 300)]
@@ -21,3 +21,8 @@ for seed in range(32):
     else:
         antennas = {f"a{i}": (rng.choice([120, 180]), rng.randint(600, 1100), rng.randint(60, 200)) for i in range(6)}
     plan_within(2, antennas, [], rings(600), turns=rng.choice([None, 2, 3, 4]), room=rng.choice([0, 2]))
+
+# Three tiers of four mounted sectors, with 2,000 scattered customers.
+tiers = {f"a{b}": (90, reach, 500, b) for reach, first in [(1000, 45), (500, 0), (750, 15)] for b in range(first, 360, 90)}
+plan = plan_within(30, tiers, [], scattered(random.Random(1), 2000))
+assert len(plan.servers) == 2000 and len(plan.turned) <= 4
