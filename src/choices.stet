@@ -9,6 +9,7 @@ pub data Terms { max_load: Size, min_room: Angle }
 pub type Choices {
   pub readonly in_range_before: List<Int>,  // For each place, a count of those that come before it.
   pub readonly earliest_start: List<Int>,   // For each end, where the longest run up to it starts.
+  pub readonly latest_end: List<Int>,       // For each start, where the longest run from it ends.
   pub readonly largest_load: Int,
   pub readonly kept_at: Tick?,  // The bearing that it has to keep, if any.
 }
@@ -33,7 +34,10 @@ pub fn Choices.of(ring: Ring, antenna: Antenna, terms: Terms, kept_at: Tick? = n
     largest_load = max(largest_load, in_range - in_range_before[start])
   }
 
-  Choices { in_range_before, earliest_start, largest_load, kept_at }
+  var latest_end = List<Int>()
+  for end, earliest in earliest_start { latest_end.grow_to(earliest, end - 1) }
+  latest_end.grow_to(earliest_start.size, 2 * ring.lap())
+  Choices { in_range_before, earliest_start, latest_end, largest_load, kept_at }
 }
 
 // A run includes its start, and not its end.

@@ -12,6 +12,7 @@ fn choices(antenna: Size, terms: Terms) -> Choices {
 test "a run is limited by the beam's width" {
   long = choices(1, Terms { max_load: 9, min_room: 0 })
   expect long.earliest_start == [0, 0, 0, 0, 3, 3, 3, 4, 7]
+  expect long.latest_end == [3, 3, 3, 6, 7, 7, 7, 8, 8]
   expect long.largest_load == 3
 }
 

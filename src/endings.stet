@@ -18,6 +18,8 @@ fn improves_on(kept: Frozen<Ending>?, score: Score) -> Bool {
 }
 
 pub fn Sweeper.best_ending(self, sweep: Sweep, scorer: Scorer) -> Frozen<Ending> {
+  require sweep.keeps_ties
+
   var unvisited: List<Endings> = sweep.rows.map(row => List.filled(row.served.size, none))
   edit final = unvisited[unvisited.size - 1]
   final[final.size - 1] = Frozen.of(Ending { score: Score.idle(), next: none })
@@ -25,6 +27,7 @@ pub fn Sweeper.best_ending(self, sweep: Sweep, scorer: Scorer) -> Frozen<Ending>
   var best: Frozen<Ending>? = none
   for stage, row in reverse sweep.rows {
     var endings = unvisited.pop() else panic("every stage has its endings")
+    if endings.is_empty() { continue }
     leave_gaps(row, edit endings)
 
     // An ending with nobody served before it is a whole plan, with this stage's antennas off.
@@ -71,7 +74,7 @@ type Link {
 // `places` are those that have an ending. A run here begins and ends with a customer in range.
 fn Link.extend(self, edit earlier: Endings, places: [Int]) {
   ends = places.filter(end => end > @before.first and @choices.reaches(end - 1))
-  if ends.is_empty() { return }
+  if ends.is_empty() or @before.served.is_empty() { return }
   var starts = List<Int>()
   first = max(@before.first, @choices.earliest_start[ends[0]])
   for start in first..min(@before.last() + 1, ends[ends.size - 1]) {

@@ -108,7 +108,8 @@ pub fn Search.fairest_plan(self, most: Int, terms: [Terms]) -> Plan {
   sweeper = Sweeper.new(choices, orders.chains, @budget(terms))
   scorer = Scorer.new(@site.antennas, @ring)
   cut = fairest_cut(sweeper, scorer, @ring.lap(), cuts, most, @live)
-  sweep = sweeper.sweep(cut, cut + @ring.lap(), most) else panic("this cut was swept before")
+  sweep = sweeper.sweep(cut, cut + @ring.lap(), most, keeps_ties: true)
+    else panic("this cut was swept before")
   @plan_of(sweeper.best_ending(sweep, scorer).runs())
 }
 
@@ -152,13 +153,25 @@ fn Cuts.trimmed(self, live: [Cuts]) -> Cuts? {
 }
 
 // Sweeps a stretch that contains the laps from all these cuts. None of them serves more.
-fn Cuts.outer_sweep(self, sweeper: Sweeper, lap: Int, needed: Int) -> Sweep? {
-  sweeper.sweep(@first, @last + lap, needed)
+fn Cuts.outer_sweep(
+  self,
+  sweeper: Sweeper,
+  lap: Int,
+  needed: Int,
+  keeps_ties: Bool = false,
+) -> Sweep? {
+  sweeper.sweep(@first, @last + lap, needed, keeps_ties)
 }
 
 // Sweeps the stretch that all their laps share. A lap has only `spread` more places to serve.
-fn Cuts.inner_sweep(self, sweeper: Sweeper, lap: Int, needed: Int) -> Sweep? {
-  sweeper.sweep(@last, @first + lap, needed - @spread())
+fn Cuts.inner_sweep(
+  self,
+  sweeper: Sweeper,
+  lap: Int,
+  needed: Int,
+  keeps_ties: Bool = false,
+) -> Sweep? {
+  sweeper.sweep(@last, @first + lap, needed - @spread(), keeps_ties)
 }
 
 fn all_cuts(lap: Int) -> Cuts { Cuts { first: 0, last: max(lap - 1, 0) } }
@@ -265,11 +278,11 @@ fn fairest_cut(
 // Returns none if no lap from these cuts serves `most`. A stretch's best score is only a bound if
 // the stretch serves just as many as such a lap would there. Failing that, the idle score is one.
 fn score_bound(sweeper: Sweeper, scorer: Scorer, lap: Int, cuts: Cuts, most: Int) -> Score? {
-  outer = try cuts.outer_sweep(sweeper, lap, most)
+  outer = try cuts.outer_sweep(sweeper, lap, most, keeps_ties: true)
   if outer.served() == most { return sweeper.best_ending(outer, scorer).score }
 
   // Trimming a plan to fit the inner stretch can only lower its score.
-  inner = try cuts.inner_sweep(sweeper, lap, most)
+  inner = try cuts.inner_sweep(sweeper, lap, most, keeps_ties: true)
   if inner.served() + cuts.spread() > most { return Score.idle() }
 
   // With so little slack, all laps have nearly the same loads, so this bound would rule out none.

@@ -29,7 +29,10 @@ fn sample_terms(seed: u32, search: Search) -> List<Terms> {
 }
 
 fn every_lap(sweeper: Sweeper, lap: Int) -> List<Sweep> {
-  List.filled_by(lap, cut => sweeper.sweep(cut, cut + lap, 0) else panic("nobody is needed"))
+  List.filled_by(
+    lap,
+    cut => sweeper.sweep(cut, cut + lap, 0, keeps_ties: true) else panic("nobody is needed"),
+  )
 }
 
 // Returns the ranges that halving these cuts again and again leads to.

@@ -107,13 +107,14 @@ fn Sweeper.choices_for(self, move: Move) -> read Choices {
 // No plan serves more than this.
 pub fn Sweeper.largest_load(self) -> Int { @stages[@stages.size - 1].largest_load }
 
-// `served[0]` is for the place `first`.
+// `served[0]` is for the place `first`. A row has just the places from which the sweep might still
+// reach what's needed, so it may have none.
 type Row { first: Int, served: List<Int> }
 
 fn Row.last(self) -> Int { @first + @served.size - 1 }
 fn Row.at(self, place: Int) -> Int { @served[place - @first] }
 
-pub type Sweep { rows: List<Row> }
+pub type Sweep { rows: List<Row>, keeps_ties: Bool }
 
 pub fn Sweep.served(self) -> Int {
   row = @rows[@rows.size - 1]
@@ -121,53 +122,110 @@ pub fn Sweep.served(self) -> Int {
 }
 
 // Sweeps the places in `start..end`. Returns none if fewer than `needed` of them can be served.
-pub fn Sweeper.sweep(self, start: Int, end: Int, needed: Int) -> Sweep? {
+// With `keeps_ties` it holds every way to serve its total, and not just one, which takes longer.
+pub fn Sweeper.sweep(self, start: Int, end: Int, needed: Int, keeps_ties: Bool = false) -> Sweep? {
   if needed > min(@largest_load(), end - start) { return none }
   var rows = List<Row>(), gains = List.filled(end - start + 1, 0)
   for stage in @stages {
-    // A row skips the places that leave too few customers before them, or too few after.
-    first = start + max(0, needed - (@largest_load() - stage.largest_load))
-    last = end - max(0, needed - stage.largest_load)
-    var row = Row { first, served: List.filled(last - first + 1, 0) }
-    for move in stage.moves { row.improve(rows[move.from], @choices_for(move), edit gains) }
+    least = needed - (@largest_load() - stage.largest_load)
+    var row = if rows.is_empty() {
+      Row { first: start, served: [0] }
+    } else {
+      @next_row(rows, stage, least, end - max(0, needed - stage.largest_load), edit gains)
+    }
+
+    row.fit(end, keeps_ties, (place, served) => served >= least and served + end - place >= needed)
     rows.push(row)
   }
 
-  sweep = Sweep { rows }
-  if sweep.served() >= needed { sweep } else { none }
+  if rows[rows.size - 1].served.is_empty() { none } else { Sweep { rows, keeps_ties } }
 }
 
-// Raises this row to what's served by following `before` with one more antenna's group. A start's
+// Returns a stage's row, from where it might first serve `least` to where its last group might end,
+// but not past `end`.
+fn Sweeper.next_row(
+  self,
+  rows: [Row],
+  stage: Stage,
+  least: Int,
+  end: Int,
+  edit gains: [Int],
+) -> Row {
+  var first = end + 1, last = 0
+  for move in stage.moves {
+    before = rows[move.from]
+    served = before.served.first() else continue
+    first = min(first, before.first + max(0, least - served))
+    last = max(last, min(@choices_for(move).latest_end[before.last()], end))
+  }
+
+  if first > last { return Row { first, served: [] } }
+  var row = Row { first, served: List.filled(last - first + 1, 0) }
+  for move in stage.moves {
+    before = rows[move.from]
+    if not before.served.is_empty() { row.improve(before, @choices_for(move), edit gains) }
+  }
+
+  // Passing over a place loses nobody who's served already.
+  var most = 0
+  for edit served in row.served {
+    most = max(most, served)
+    served = most
+  }
+
+  row
+}
+
+// Raises this row to what's served where one more antenna's group ends, after `before`. A start's
 // gain, plus the count at the run's end, gives the total. `gains` is just room to work in.
 //
 // Each end needs the best gain in a window of starts, which only moves forward. So the starts are
 // split at `pivot`. Before it, `gains` has the best from each start up to it. After it, `newer`
-// does.
+// does. These places all count from `before.first`.
 fn Row.improve(edit self, before: Row, choices: Choices, edit gains: [Int]) {
-  (first, last, counts) = (before.first, before.last(), choices.in_range_before[..])
-  earliest = choices.earliest_start[@first..=@last()]
-  var pivot = first, newer = Int.min_value(), best = 0
-  for i, edit served in @served {
-    end = @first + i
-    oldest = max(earliest[i], first)
-    if end <= last { newer = max(newer, before.served[end - first] - counts[end]) }
-    if pivot <= oldest <= last {
-      pivot = min(end, last) + 1
+  (from, to) = (max(@first, before.first), min(@last(), choices.latest_end[before.last()]))
+  if from > to { return }
+  (first, earlier) = (before.first, before.served[..])
+  (counts, earliest) = (choices.in_range_before[first..], choices.earliest_start[from..=to])
+  var pivot = 0, newer = Int.min_value()
+  for i, edit served in @served[from - @first..=to - @first] {
+    (oldest, end) = (max(earliest[i] - first, 0), from - first + i)
+
+    // Most places are outside a kept beam, and there the group is empty.
+    if oldest == end {
+      served = max(served, earlier[end])
+      continue
+    }
+
+    if end < earlier.size { newer = max(newer, earlier[end] - counts[end]) }
+    if pivot <= oldest {
+      pivot = min(end + 1, earlier.size)
       var gain = Int.min_value()
       for start in reverse oldest..pivot {
-        gain = max(gain, before.served[start - first] - counts[start])
-        gains[start - first] = gain
+        gain = max(gain, earlier[start] - counts[start])
+        gains[start] = gain
       }
 
       newer = Int.min_value()
     }
 
-    if oldest <= last {
-      best = max(best, max(gains[oldest - first], newer) + counts[end])
-    }
-
-    served = max(served, best)
+    served = max(served, max(gains[oldest], newer) + counts[end])
   }
+}
+
+// Makes the row run from its first hopeful place to its last, which may be as late as `end`.
+// `is_hopeful` takes a place, and the number served before it.
+fn Row.fit(edit self, end: Int, keeps_ties: Bool, is_hopeful: fn(Int, Int) -> Bool) {
+  most = @served.last() else return
+  while @last() < end and is_hopeful(@last() + 1, most) { @served.push(most) }
+  var first = @first, last = @last()
+  while first <= last and not is_hopeful(last, @at(last)) { last -= 1 }
+  while first <= last and not is_hopeful(first, @at(first)) { first += 1 }
+
+  // A place is no better to go on from than the next, if that has one more served.
+  while not keeps_ties and first < last and @at(first + 1) > @at(first) { first += 1 }
+
+  self = Row { first, served: copy @served[first - @first..last + 1 - @first] }
 }
 
 // The antenna serves those in its range in `start..end`, who may be nobody.

@@ -1,5 +1,6 @@
+import random
 import ./choices { Terms }
-import ./model { Duty, busy_site, even_site, merit_of }
+import ./model { Duty, busy_site, even_site, merit_of, mounted }
 import ./plain { plain_best_from_north }
 import ./rings { Ring }
 import ./site_file
@@ -44,7 +45,7 @@ fn best_runs_of(site: Site) -> List<Run> {
   })
 
   any_order = Sweeper.new(choices, List.filled_by(choices.size, i => [Size(i)]))
-  sweep = any_order.sweep(0, ring.lap(), 0) else panic("nobody is needed")
+  sweep = any_order.sweep(0, ring.lap(), 0, keeps_ties: true) else panic("nobody is needed")
   any_order.best_ending(sweep, Scorer.new(site.antennas, ring)).runs()
 }
 
@@ -94,4 +95,52 @@ test "the best ending matches a plain search where groups are long" (
   }
 
   expect merit_of(site, duties) == plain_best_from_north(site)
+}
+
+// Tries the antennas in any order, and may turn `turns` of those that are mounted.
+fn any_order_sweeper(site: Site, turns: Int) -> Sweeper {
+  ring = Ring.of(site)
+  var choices = List<Choices>(), kept = Map<Size, Choices>()
+  for index, antenna in site.antennas {
+    terms = Terms { max_load: antenna.capacity, min_room: 0 }
+    choices.push(Choices.of(ring, antenna, terms))
+    if antenna.aimed is some(today) { kept[index] = Choices.of(ring, antenna, terms, today) }
+  }
+
+  budget = Budget { max_turns: min(turns, kept.size), kept }
+  Sweeper.new(choices, List.filled_by(site.antennas.size, i => [Size(i)]), budget)
+}
+
+fn sample_site(seed: u32, antennas: Int) -> Site {
+  site = if seed % 3 == 0 { busy_site(seed, antennas, 60) } else { even_site(seed, antennas, 60) }
+  if seed % 4 == 0 { site } else { mounted(site, seed) }
+}
+
+type UpToSix = Int where 1 <= it <= 6
+
+// A sweep that needs nobody and keeps its ties has every place in every row.
+test "the places that a sweep skips change neither its total nor its best score" (
+  seed: u32,
+  antennas: UpToSix,
+) {
+  site = sample_site(seed, antennas)
+  ring = Ring.of(site)
+  var rng = random.new(seed)
+  any_order = any_order_sweeper(site, rng.below(antennas + 1))
+  start = rng.below(ring.lap() + 1)
+  end = start + ring.lap()
+  whole = any_order.sweep(start, end, 0, keeps_ties: true) else panic("nobody is needed")
+  expect whole.rows.all(row => row.first == start and row.last() == end)
+  expect any_order.sweep(start, end, whole.served() + 1) is none
+
+  scorer = Scorer.new(site.antennas, ring)
+  for needed in [whole.served(), rng.below(whole.served() + 1)] {
+    quick = any_order.sweep(start, end, needed) else panic("that many were served")
+    runs = any_order.runs(quick)
+    expect runs.sum(run => any_order.choices[run.antenna].load(run.start, run.end))
+      == whole.served()
+
+    tied = any_order.sweep(start, end, needed, keeps_ties: true) else panic("that many were served")
+    expect any_order.best_ending(tied, scorer).score == any_order.best_ending(whole, scorer).score
+  }
 }
