@@ -94,7 +94,10 @@ fn Search.best_plan(self, terms: [Terms], needed: Int, ceiling: Int) -> Found? {
   choices = @choices(terms)
   orders = @orders(terms)
   cuts = @cuts(choices, orders)
-  sweeper = Sweeper.new(choices, orders.chains, @budget(terms))
+  var sweeper = Sweeper.new(choices, orders.chains, @budget(terms))
+
+  // A few cuts take too few sweeps to repay the search for prices.
+  if cuts.spread() > 10 { sweeper.set_prices(cuts.first, cuts.first + @ring.lap()) }
   cut = try best_cut(sweeper, @ring.lap(), cuts, needed, ceiling, @live)
   sweep = sweeper.sweep(cut, cut + @ring.lap(), needed) else panic("this cut was swept before")
   Found { plan: @plan_of(sweeper.runs(sweep)), cut }

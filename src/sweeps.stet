@@ -1,6 +1,6 @@
 // Finds the best groups along one stretch of the ring, by dynamic programming. A stage is a set of
 // antennas and a number of turns, and its row holds the most that they can serve before each place.
-part endings
+part endings, prices
 
 import ./choices { Choices }
 import ./compass { Tick }
@@ -16,7 +16,12 @@ pub data Budget { max_turns: Size = 0, kept: Map<Size, Choices> = Map() }
   where max_turns <= kept.size
 
 // The first stage has no antennas, and the last has them all.
-pub type Sweeper { choices: List<Choices>, budget: Budget, stages: List<Stage> }
+pub type Sweeper {
+  choices: List<Choices>,
+  budget: Budget,
+  stages: List<Stage>,
+  prices: Prices? = none,
+}
 
 pub fn Sweeper.new(
   take choices: List<Choices>,
@@ -125,16 +130,23 @@ pub fn Sweep.served(self) -> Int {
 // With `keeps_ties` it holds every way to serve its total, and not just one, which takes longer.
 pub fn Sweeper.sweep(self, start: Int, end: Int, needed: Int, keeps_ties: Bool = false) -> Sweep? {
   if needed > min(@largest_load(), end - start) { return none }
+  forecast = @forecast(start, end)
+  if forecast is some(known) and known.most() < needed { return none }
   var rows = List<Row>(), gains = List.filled(end - start + 1, 0)
-  for stage in @stages {
+  for index, stage in @stages {
     least = needed - (@largest_load() - stage.largest_load)
-    var row = if rows.is_empty() {
+    var row = if index == 0 {
       Row { first: start, served: [0] }
     } else {
       @next_row(rows, stage, least, end - max(0, needed - stage.largest_load), edit gains)
     }
 
-    row.fit(end, keeps_ties, (place, served) => served >= least and served + end - place >= needed)
+    row.fit(end, keeps_ties, (place, served) => {
+      served >= least
+        and served + end - place >= needed
+        and (forecast is not some(known) or served + known.most_after(index, place) >= needed)
+    })
+
     rows.push(row)
   }
 

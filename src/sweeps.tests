@@ -144,3 +144,46 @@ test "the places that a sweep skips change neither its total nor its best score"
     expect any_order.best_ending(tied, scorer).score == any_order.best_ending(whole, scorer).score
   }
 }
+
+test "whatever the prices, no forecast is too low, and a sweep serves as many" (
+  seed: u32,
+  antennas: UpToSix,
+) {
+  site = sample_site(seed, antennas)
+  lap = Ring.of(site).lap()
+  var rng = random.new(seed)
+  var priced = any_order_sweeper(site, rng.below(antennas + 1))
+  start = rng.below(lap + 1)
+  end = start + lap
+  most = priced.sweep(start, end, 0)?.served() else panic("nobody is needed")
+  drawn = Prices {
+    antennas: site.antennas.map(_ => Price(rng.below(20 * fee))),
+    turn: rng.below(5 * fee),
+  }
+
+  for prices in [drawn, priced.best_prices(start, end), priced.best_prices(0, lap)] {
+    priced.prices = prices
+    expect priced.forecast(start, end) is some(forecast) and forecast.most() >= most
+    expect priced.sweep(start, end, most + 1) is none
+    for needed in [most, rng.below(most + 1)] {
+      sweep = priced.sweep(start, end, needed) else panic("that many were served")
+      runs = priced.runs(sweep)
+      expect runs.sum(run => priced.choices[run.antenna].load(run.start, run.end)) == most
+    }
+  }
+}
+
+// No plan depends on this, but the speed does.
+test "the best prices forecast little more than is served" {
+  var forecasts = 0, served = 0
+  for seed in 0..20 {
+    site = mounted(even_site(u32(seed), 6, 100), u32(seed))
+    lap = Ring.of(site).lap()
+    var priced = any_order_sweeper(site, 2)
+    priced.prices = priced.best_prices(0, lap)
+    forecasts += priced.forecast(0, lap)?.most() else panic("it has prices")
+    served += priced.sweep(0, lap, 0)?.served() else panic("nobody is needed")
+  }
+
+  expect 100 * forecasts <= 101 * served
+}
