@@ -564,6 +564,117 @@ test "--whole is in the help, and takes no value" with scenarios {
   })
 }
 
+test "past eight antennas, customers on either side of due north are neighbors" with scenarios {
+  site = """
+    antenna a width 60 range 10 capacity 1 aimed 160
+    antenna b width 20 range 10 capacity 2 aimed 300
+    antenna c width 30 range 10 capacity 5 aimed 270
+    antenna d width 30 range 10 capacity 28 aimed 140
+    antenna e width 120 range 10 capacity 2 aimed 220
+    antenna f width 30 range 10 capacity 5 aimed 120
+    antenna g width 45 range 10 capacity 5 aimed 190
+    antenna h width 120 range 10 capacity 2 aimed 75
+    antenna i width 120 range 10 capacity 2 aimed 40
+    antenna j width 90 range 10 capacity 1 aimed 120
+    antenna k width 30 range 10 capacity 5 aimed 35
+    customer ash -1 7
+    customer birch 3 7
+    customer cedar 4 6
+    customer elm 4 3
+    customer fir 7 1
+    customer hazel 2 0
+    """
+  plan = """
+    Serving 6 of 6 customers.
+    Turning 0 of 11 mounted antennas.
+
+    a: switch off, no customers
+
+    b: switch off, no customers
+
+    c: switch off, no customers
+
+    d: switch off, no customers
+
+    e: switch off, no customers
+
+    f: switch off, no customers
+
+    g: switch off, no customers
+
+    h: aim 75.00° ± 38.13°, beam 15.00° to 135.00°, load 2 of 2, keep as mounted
+      elm at 53.13°
+      fir at 81.86°
+
+    i: aim 40.00° ± 11.86°, beam 340.00° to 100.00°, load 2 of 2, keep as mounted
+      ash at 351.86°
+      birch at 23.19°
+
+    j: aim 120.00° ± 15.00°, beam 75.00° to 165.00°, load 1 of 1, keep as mounted
+      hazel at 90.00°
+
+    k: aim 35.00° ± 13.69°, beam 20.00° to 50.00°, load 1 of 5, keep as mounted
+      cedar at 33.69°
+    """
+  expect_plan("--room 7", site, plan)
+  expect_plan("--turns 0 --room 7", site, plan)
+}
+
+test "that site has the same groups after a quarter turn" with scenarios {
+  site = """
+    antenna a width 60 range 10 capacity 1 aimed 250
+    antenna b width 20 range 10 capacity 2 aimed 30
+    antenna c width 30 range 10 capacity 5 aimed 0
+    antenna d width 30 range 10 capacity 28 aimed 230
+    antenna e width 120 range 10 capacity 2 aimed 310
+    antenna f width 30 range 10 capacity 5 aimed 210
+    antenna g width 45 range 10 capacity 5 aimed 280
+    antenna h width 120 range 10 capacity 2 aimed 165
+    antenna i width 120 range 10 capacity 2 aimed 130
+    antenna j width 90 range 10 capacity 1 aimed 210
+    antenna k width 30 range 10 capacity 5 aimed 125
+    customer ash 7 1
+    customer birch 7 -3
+    customer cedar 6 -4
+    customer elm 3 -4
+    customer fir 1 -7
+    customer hazel 0 -2
+    """
+  plan = """
+    Serving 6 of 6 customers.
+    Turning 0 of 11 mounted antennas.
+
+    a: switch off, no customers
+
+    b: switch off, no customers
+
+    c: switch off, no customers
+
+    d: switch off, no customers
+
+    e: switch off, no customers
+
+    f: switch off, no customers
+
+    g: switch off, no customers
+
+    h: aim 165.00° ± 38.13°, beam 105.00° to 225.00°, load 2 of 2, keep as mounted
+      elm at 143.13°
+      fir at 171.86°
+
+    i: aim 130.00° ± 11.86°, beam 70.00° to 190.00°, load 2 of 2, keep as mounted
+      ash at 81.86°
+      birch at 113.19°
+
+    j: aim 210.00° ± 15.00°, beam 165.00° to 255.00°, load 1 of 1, keep as mounted
+      hazel at 180.00°
+
+    k: aim 125.00° ± 13.69°, beam 110.00° to 140.00°, load 1 of 5, keep as mounted
+      cedar at 123.69°
+    """
+  expect_plan("--room 7", site, plan)
+}
+
 test "says so when another order of the antennas might serve more" with scenarios {
   lines = List.filled_by(10, i => "customer c{i} {i} 9\n")
     + List.filled_by(9, i => "antenna a{i} width 1 range {90 + i} capacity 2\n")
