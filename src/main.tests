@@ -675,6 +675,67 @@ test "that site has the same groups after a quarter turn" with scenarios {
   expect_plan("--room 7", site, plan)
 }
 
+test "past eight antennas, none is turned for nothing" with scenarios {
+  site = """
+    antenna a width 20 range 100 capacity 3 aimed 200
+    antenna b width 20 range 100 capacity 3 aimed 270
+    antenna c width 30 range 100 capacity 2 aimed 250
+    antenna d width 30 range 100 capacity 2 aimed 210
+    antenna e width 60 range 100 capacity 2 aimed 320
+    antenna f width 60 range 100 capacity 3 aimed 240
+    antenna g width 45 range 100 capacity 3 aimed 80
+    antenna h width 60 range 100 capacity 1 aimed 190
+    antenna i width 60 range 100 capacity 1 aimed 50
+    customer ash 1 4
+    customer birch 3 2
+    customer cedar 2 1
+    customer elm 6 1
+    customer fir 9 1
+    customer hazel -7 1
+    customer larch -9 2
+    customer maple -8 3
+    customer oak -9 4
+    customer pine -4 2
+    customer rowan -8 6
+    customer willow -5 7
+    """
+  plan = """
+    Serving 12 of 12 customers.
+    Turning 2 of 9 mounted antennas.
+
+    a: aim 288.25° ± 4.27°, beam 278.25° to 298.25°, load 3 of 3, turn from 200.00°
+      larch at 282.52°
+      maple at 290.55°
+      oak at 293.96°
+
+    b: aim 270.00° ± 1.86°, beam 260.00° to 280.00°, load 1 of 3, keep as mounted
+      hazel at 278.13°
+
+    c: switch off, no customers
+
+    d: switch off, no customers
+
+    e: aim 320.00° ± 6.56°, beam 290.00° to 350.00°, load 2 of 2, keep as mounted
+      pine at 296.56°
+      rowan at 306.86°
+
+    f: aim 349.25° ± 5.21°, beam 319.25° to 19.25°, load 2 of 3, turn from 240.00°
+      willow at 324.46°
+      ash at 14.03°
+
+    g: aim 80.00° ± 5.93°, beam 57.50° to 102.50°, load 3 of 3, keep as mounted
+      cedar at 63.43°
+      elm at 80.53°
+      fir at 83.65°
+
+    h: switch off, no customers
+
+    i: aim 50.00° ± 23.69°, beam 20.00° to 80.00°, load 1 of 1, keep as mounted
+      birch at 56.30°
+    """
+  expect_plan("", site, plan)
+}
+
 test "says so when another order of the antennas might serve more" with scenarios {
   lines = List.filled_by(10, i => "customer c{i} {i} 9\n")
     + List.filled_by(9, i => "antenna a{i} width 1 range {90 + i} capacity 2\n")
