@@ -393,6 +393,37 @@ test "nine mounted antennas serve the most within the limits, unless the plan sa
     or (outcome.plan.served() < most and not outcome.is_certainly_fullest)
 }
 
+// Narrow beams of small capacity make the order matter most, and so do random bearings.
+fn tight_mast(seed: u32, antennas: Int) -> Site {
+  var rng = random.new(seed), site = even_site(seed, antennas, 20)
+  for edit antenna in site.antennas {
+    antenna.width = [20_00, 30_00, 45_00, 60_00][rng.below(4)]
+    antenna.capacity = rng.between(1, 3)
+    antenna.aimed = 10_00 * rng.below(36)
+  }
+
+  site
+}
+
+fn expect_best_counts(site: Site, limits: Limits) {
+  (ours, best) = (merit_for(site, limits), plain_best(site, limits))
+  expect (ours.served, ours.turns) == (best.served, best.turns)
+}
+
+// This gives the rules about quarter turns and lower limits too, since the best plan keeps them.
+test "with up to twelve antennas, no plan serves more, or as many with fewer turns" {
+  set_time_limit(120s)
+  (antennas, seed) = (each(9..=12), u32(each(0..6)))
+  site = if seed < 3 { tight_mast(seed, antennas) } else { mounted_site(seed, antennas, 20) }
+  expect_best_counts(site, random_limits(seed))
+}
+
+test "nor on masts where moving a few antennas at a time misses the best order" {
+  set_time_limit(120s)
+  seed = u32(each(32, 49, 52, 60, 90, 101, 107))
+  expect_best_counts(tight_mast(seed, 12), random_limits(seed))
+}
+
 fn Plan.groups(self) -> Set<List<Bool>> {
   Set.of(List.filled_by(@aims.size, i => @served_by.map(server => server == i)))
 }
