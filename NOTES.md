@@ -1,7 +1,9 @@
 # Notes
 
 ## Open questions about the spec
-None.
+- **Should the warning about other orders go, with nine to twelve antennas?** The ticket says that it
+  stays, so it's printed just where it was before. But those masts now get the most customers in any
+  order (rule 19), so there it's a false alarm. It only matters from thirteen antennas up.
 
 ## Rules that must always hold
 These hold for kept antennas too, and with `--whole`. "Within the options" means within `--turns` and
@@ -33,6 +35,8 @@ These hold for kept antennas too, and with `--whole`. "Within the options" means
 17. With `--whole`, a plan serves just as many customers as without it, and turns no more antennas.
 18. With `--whole`, every new aim is either whole or marked `too tight to round`, and never both. No
     other line is marked.
+19. With up to twelve antennas, no choice of consecutive groups within the options serves more, or as many
+    with fewer turns. So nor does a lower `--turns`.
 
 ## Other rules
 - Every customer is the same load, so a capacity is a number of customers.
@@ -72,6 +76,6 @@ These hold for kept antennas too, and with `--whole`. "Within the options" means
   full. The other reasons take no account of the options.
 - Six antennas and 600 customers take under a second, or under two if they're mounted and up to 120°
   wide. Beams that are nearly full circles may take longer.
-- Past eight antennas, it's enough to warn that another order may serve more. That warning is only
+- Past twelve antennas, it's enough to warn that another order may serve more. That warning is only
   about the number served, so a plan without it may still turn more antennas than it has to.
 - Two antennas can't share a name, and nor can two customers. A site needs at least one antenna.

@@ -49,6 +49,10 @@ pub fn Draft.make_fairest(edit self, site: Site, search: Search) {
 // gap, so that another order serves more, and then it starts again from there.
 pub fn Draft.make_fairer(edit self, site: Site, edit search: Search) {
   _ = @serve_more(edit search)
+  if search.is_exhaustive() {
+    @settle(site, search)
+    return
+  }
 
   // Best effort could miss a plan that needs no climb, so a turn has to beat what `--turns 0`
   // gives.
@@ -63,13 +67,17 @@ pub fn Draft.make_fairer(edit self, site: Site, edit search: Search) {
   }
 
   loop {
-    var sparing = copy search
-    @spare_turns(edit sparing)
-    @balance(site, sparing)
-    @widen_room(site, sparing)
-    @plan = with_least_swing(site, @plan)
+    @settle(site, search)
     if not @serve_more(edit search) { return }
   }
+}
+
+// Improves all but the number served.
+fn Draft.settle(edit self, site: Site, take search: Search) {
+  @spare_turns(edit search)
+  @balance(site, search)
+  @widen_room(site, search)
+  @plan = with_least_swing(site, @plan)
 }
 
 fn Draft.serve_more(edit self, edit search: Search) -> Bool {

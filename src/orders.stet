@@ -14,16 +14,20 @@ pub data Orders {
   is_complete: Bool,  // Whether every order is as good as one of these.
 }
 
-// Where an antenna is mounted only matters if some have to be kept there.
-pub fn Orders.of(antennas: [Antenna], terms: [Terms], keeps_some: Bool = false) -> Orders {
+// Returns every order, however many stages that takes.
+pub fn Orders.all(antennas: [Antenna], terms: [Terms], keeps_some: Bool) -> Orders {
   // Swapping two antennas that are alike changes nothing, so they only need trying in one order.
-  indexes = List.filled_by(antennas.size, i => Size(i))
-  kinds = antennas.map(antenna => (antenna.kind(), if keeps_some { antenna.aimed } else { none }))
-  alike = indexes.group_by(i => (kinds[i], terms[i])).values()
-  if is_affordable(alike) { return Orders { chains: alike, is_complete: true } }
+  chains = indexes(antennas).group_by(i => (kind_of(antennas[i], keeps_some), terms[i])).values()
+  Orders { chains, is_complete: true }
+}
+
+// Returns as many orders as a search can afford to try again and again.
+pub fn Orders.of(antennas: [Antenna], terms: [Terms], keeps_some: Bool = false) -> Orders {
+  all = Orders.all(antennas, terms, keeps_some)
+  if is_affordable(all.chains) { return all }
 
   // These chains ignore the terms, so stricter terms never bring an order that wasn't tried before.
-  var chains = indexes.group_by(i => kinds[i]).values()
+  var chains = indexes(antennas).group_by(i => kind_of(antennas[i], keeps_some)).values()
   while not is_affordable(chains) {
     chains.sort_by(chain => chain.size)
     shortest = chains.remove(0)
@@ -31,6 +35,13 @@ pub fn Orders.of(antennas: [Antenna], terms: [Terms], keeps_some: Bool = false) 
   }
 
   Orders { chains, is_complete: false }
+}
+
+fn indexes(antennas: [Antenna]) -> List<Size> { List.filled_by(antennas.size, i => Size(i)) }
+
+// Where an antenna is mounted only matters if some have to be kept there.
+fn kind_of(antenna: Antenna, keeps_some: Bool) -> ((Int, Int, Int), Int?) {
+  (antenna.kind(), if keeps_some { antenna.aimed } else { none })
 }
 
 // Returns sets of indexes below `count`, which between them have every index. Each is as large as a

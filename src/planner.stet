@@ -1,7 +1,6 @@
 // Makes the plan for a site. It serves as many customers as it can, then turns the fewest antennas,
 // then evens out the loads, and then leaves as much room for error as it can. With more antennas
-// than a score can describe, those are best effort, and the outcome says whether the first is
-// certain.
+// than a score can describe, the last two are best effort, and with more than twelve they all are.
 import ./fairness { Draft }
 import ./plans { Limits, Plan, is_safe, is_within, passes_check, passes_limits_check }
 import ./rounding { with_whole_aims }

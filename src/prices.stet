@@ -27,7 +27,18 @@ fn Forecast.most(self) -> Int { @most_after(0, @start) }
 // Finds prices for the sweeps of stretches like this one, if those are slow enough to gain by it.
 // One pass takes about as long as four moves for each role, and this takes about a hundred passes.
 pub fn Sweeper.set_prices(edit self, start: Int, end: Int) {
-  if @moves_per_role() >= 40 { @prices = @best_prices(start, end) }
+  if @moves_per_role() >= 40 and not @is_very_slow() { @prices = @best_prices(start, end) }
+}
+
+// Says whether every sweep is worth prices of its own.
+fn Sweeper.is_very_slow(self) -> Bool { @moves_per_role() >= 1000 }
+
+// Returns the most that `start..end` might serve, or none if that's fewer than `needed`.
+pub fn Sweeper.bound(self, start: Int, end: Int, needed: Int) -> Int? {
+  if not @is_very_slow() { return @sweep(start, end, needed)?.served() }
+  forecast = @forecast(start, end, needed) else panic("a very slow sweep has prices")
+  most = min(forecast.most(), @largest_load())
+  if most >= needed { most } else { none }
 }
 
 fn Sweeper.moves_per_role(self) -> Int { @stages.sum(stage => stage.moves.size) / @roles().size }
@@ -57,8 +68,8 @@ fn Sweeper.funds(self, prices: Prices) -> Int {
 }
 
 // Returns none if there are no prices.
-fn Sweeper.forecast(self, start: Int, end: Int) -> Forecast? {
-  prices = try @prices
+fn Sweeper.forecast(self, start: Int, end: Int, needed: Int = 0) -> Forecast? {
+  prices = if @is_very_slow() { @best_prices(start, end, needed) } else { copy try @prices }
   var funds: List<Int> = [@funds(prices)]
   for stage in @stages[1..] {
     funds.push(funds[stage.moves[0].from] - @price(prices, stage.moves[0]))
@@ -68,11 +79,11 @@ fn Sweeper.forecast(self, start: Int, end: Int) -> Forecast? {
 }
 
 // Raises the price of whatever is overused and lowers the rest, by ever smaller steps. Returns the
-// prices that gave the lowest forecast.
-fn Sweeper.best_prices(self, start: Int, end: Int) -> Prices {
+// prices that gave the lowest forecast, or the first to show that `needed` is out of reach.
+fn Sweeper.best_prices(self, start: Int, end: Int, needed: Int = 0) -> Prices {
   var prices = Prices { antennas: List.filled(@choices.size, 0), turn: 0 }
   var best = copy prices, lowest = Int.max_value(), step = fee * (end - start) / @choices.size
-  while step >= fee / 20 {
+  while step >= fee / 20 and lowest >= fee * needed {
     trade = @trade(prices, start, end)
     forecast = @funds(prices) + trade.profits[0]
     if forecast < lowest { (best, lowest) = (prices, forecast) }

@@ -1,10 +1,19 @@
-// Where there are too many orders of the antennas to try them all, this looks for a better one than
-// a plan's own, by moving a few antennas at a time.
+// Where a search can't afford to keep trying every order of the antennas, this looks for a better
+// one than a plan's own. With up to twelve it tries them all, and with more it moves a few at a
+// time.
 part of search
+
+// Says whether `fuller_plan` and `plan_reaching` find a plan whenever there is one. Every further
+// antenna would double the time that takes.
+pub fn Search.is_exhaustive(self) -> Bool { @site.antennas.size <= 12 }
 
 // Returns a plan that serves more, if it finds one, and then tries that plan's order from now on.
 // If it returns none, no antenna that's off could serve anyone between this plan's groups.
 pub fn Search.fuller_plan(edit self, found: Found) -> Found? {
+  if @is_exhaustive() and not @is_certainly_most(found.plan.served()) {
+    return @best_in_any_order(found.plan.served() + 1, @ring.lap())
+  }
+
   var best = copy found
   while not @is_certainly_most(best.plan.served()) {
     reordered = @reordered(best)
@@ -21,6 +30,10 @@ pub fn Search.fuller_plan(edit self, found: Found) -> Found? {
 pub fn Search.plan_reaching(edit self, most: Int) -> Found? {
   terms = @loosest_terms()
   if @orders(terms).is_complete { return @plan_serving(most, terms) }
+  if @is_exhaustive() {
+    return @plan_serving(most, terms) else @best_in_any_order(most, most)
+  }
+
   fullest = @fullest_plan()
   if fullest.plan.served() >= most { return fullest }
   starts = copy @starts
@@ -29,6 +42,14 @@ pub fn Search.plan_reaching(edit self, most: Int) -> Found? {
   // The caller keeps its plan, so that plan's order has to stay among those that are tried.
   @starts = starts
   none
+}
+
+// If it finds a plan, that plan's order is tried from now on.
+fn Search.best_in_any_order(edit self, needed: Int, ceiling: Int) -> Found? {
+  terms = @loosest_terms()
+  found = try @best_plan(terms, Orders.all(@site.antennas, terms, @keeps_some()), needed, ceiling)
+  @starts = @group_starts(found)
+  found
 }
 
 // Lets each handful of antennas go anywhere while the rest keep their order, and keeps every gain.

@@ -52,10 +52,12 @@ pub fn Search.loosest_terms(self) -> List<Terms> {
 pub data Found { plan: Plan, cut: Int }
 
 pub fn Search.fullest_plan(self) -> Found {
-  @best_plan(@loosest_terms(), 0, @ring.lap()) else panic("serving nobody is always possible")
+  terms = @loosest_terms()
+  @best_plan(terms, @orders(terms), 0, @ring.lap()) else panic("serving nobody is always possible")
 }
 
-// Says whether `served`, which the fullest plan serves, is known to be the most in any order.
+// Says whether `served`, which the fullest plan serves, is plainly the most in any order. Where it
+// isn't, the plan warns of that, even if `fuller_plan` goes on to try every order.
 pub fn Search.is_certainly_most(self, served: Int) -> Bool {
   terms = @loosest_terms()
   @orders(terms).is_complete or served == min(@ring.lap(), terms.sum(each => each.max_load))
@@ -63,7 +65,7 @@ pub fn Search.is_certainly_most(self, served: Int) -> Bool {
 
 // Returns a plan that meets stricter terms and still serves `most`, as the fullest plan does.
 pub fn Search.plan_serving(self, most: Int, terms: [Terms]) -> Found? {
-  @best_plan(terms, most, most)
+  @best_plan(terms, @orders(terms), most, most)
 }
 
 // Does the same for one cut alone, which takes just one sweep.
@@ -88,11 +90,10 @@ fn Search.cuts(self, choices: [Choices], orders: Orders) -> Cuts {
   if orders.is_complete { cuts_to_try(choices, @ring.lap()) } else { all_cuts(@ring.lap()) }
 }
 
-// Returns the plan that serves the most on these terms, or none if that's fewer than `needed`. No
-// plan serves more than `ceiling`.
-fn Search.best_plan(self, terms: [Terms], needed: Int, ceiling: Int) -> Found? {
+// Returns the plan that serves the most on these terms and in these orders, or none if that's fewer
+// than `needed`. No plan serves more than `ceiling`.
+fn Search.best_plan(self, terms: [Terms], orders: Orders, needed: Int, ceiling: Int) -> Found? {
   choices = @choices(terms)
-  orders = @orders(terms)
   cuts = @cuts(choices, orders)
   var sweeper = Sweeper.new(choices, orders.chains, @budget(terms))
 
@@ -155,27 +156,11 @@ fn Cuts.trimmed(self, live: [Cuts]) -> Cuts? {
   if first <= last { Cuts { first, last } } else { none }
 }
 
-// Sweeps a stretch that contains the laps from all these cuts. None of them serves more.
-fn Cuts.outer_sweep(
-  self,
-  sweeper: Sweeper,
-  lap: Int,
-  needed: Int,
-  keeps_ties: Bool = false,
-) -> Sweep? {
-  sweeper.sweep(@first, @last + lap, needed, keeps_ties)
-}
+// Returns a stretch that contains the laps from all these cuts. None of them serves more.
+fn Cuts.outer(self, lap: Int) -> (Int, Int) { (@first, @last + lap) }
 
-// Sweeps the stretch that all their laps share. A lap has only `spread` more places to serve.
-fn Cuts.inner_sweep(
-  self,
-  sweeper: Sweeper,
-  lap: Int,
-  needed: Int,
-  keeps_ties: Bool = false,
-) -> Sweep? {
-  sweeper.sweep(@last, @first + lap, needed - @spread(), keeps_ties)
-}
+// Returns the stretch that all their laps share. A lap has only `spread` more places to serve.
+fn Cuts.inner(self, lap: Int) -> (Int, Int) { (@last, @first + lap) }
 
 fn all_cuts(lap: Int) -> Cuts { Cuts { first: 0, last: max(lap - 1, 0) } }
 
@@ -241,11 +226,14 @@ fn best_cut(
 
 // Returns the most that a lap from these cuts might serve, or none if that's fewer than `needed`.
 fn served_bound(sweeper: Sweeper, lap: Int, cuts: Cuts, needed: Int) -> Int? {
-  outer = (try cuts.outer_sweep(sweeper, lap, needed)).served()
+  (start, end) = cuts.outer(lap)
+  if cuts.spread() == 0 { return sweeper.sweep(start, end, needed)?.served() }
+  outer = try sweeper.bound(start, end, needed)
 
   // The stretches differ by twice the spread, so past this the inner one can't rule anything out.
   if outer - cuts.spread() >= needed { return outer }
-  min(outer, (try cuts.inner_sweep(sweeper, lap, needed)).served() + cuts.spread())
+  (first, last) = cuts.inner(lap)
+  min(outer, (try sweeper.bound(first, last, needed - cuts.spread())) + cuts.spread())
 }
 
 // No lap from one of these cuts scores below `bound`. For a single cut, that's exact.
@@ -281,11 +269,13 @@ fn fairest_cut(
 // Returns none if no lap from these cuts serves `most`. A stretch's best score is only a bound if
 // the stretch serves just as many as such a lap would there. Failing that, the idle score is one.
 fn score_bound(sweeper: Sweeper, scorer: Scorer, lap: Int, cuts: Cuts, most: Int) -> Score? {
-  outer = try cuts.outer_sweep(sweeper, lap, most, keeps_ties: true)
+  (start, end) = cuts.outer(lap)
+  outer = try sweeper.sweep(start, end, most, keeps_ties: true)
   if outer.served() == most { return sweeper.best_ending(outer, scorer).score }
 
   // Trimming a plan to fit the inner stretch can only lower its score.
-  inner = try cuts.inner_sweep(sweeper, lap, most, keeps_ties: true)
+  (first, last) = cuts.inner(lap)
+  inner = try sweeper.sweep(first, last, most - cuts.spread(), keeps_ties: true)
   if inner.served() + cuts.spread() > most { return Score.idle() }
 
   // With so little slack, all laps have nearly the same loads, so this bound would rule out none.

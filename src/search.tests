@@ -188,10 +188,11 @@ test "a total that's called certain is the most in any order" (seed: u32, kinds:
   if search.is_certainly_most(served) { expect served == search.most_in_any_order() }
 }
 
-// No rule says how good those orders are, so this keeps them from getting worse than they were.
+// Past twelve antennas no rule says how good those orders are, so this keeps them from getting
+// worse.
 test "the orders that are tried lose few customers, and never without saying so" {
   set_time_limit(120s)
-  (antennas, sites, most_lost) = each((9, 60, 1), (10, 60, 4), (12, 20, 4))
+  (antennas, sites, most_lost) = each((9, 60, 0), (10, 60, 0), (12, 20, 0), (13, 10, 2))
   var lost = 0
   for seed in 0..sites {
     site = even_site(u32(seed), antennas, 60)

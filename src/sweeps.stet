@@ -130,7 +130,7 @@ pub fn Sweep.served(self) -> Int {
 // With `keeps_ties` it holds every way to serve its total, and not just one, which takes longer.
 pub fn Sweeper.sweep(self, start: Int, end: Int, needed: Int, keeps_ties: Bool = false) -> Sweep? {
   if needed > min(@largest_load(), end - start) { return none }
-  forecast = @forecast(start, end)
+  forecast = @forecast(start, end, needed)
   if forecast is some(known) and known.most() < needed { return none }
   var rows = List<Row>(), gains = List.filled(end - start + 1, 0)
   for index, stage in @stages {
