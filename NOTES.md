@@ -37,6 +37,8 @@ These hold for kept antennas too, and with `--whole`. "Within the options" means
     other line is marked.
 19. With up to twelve antennas, no choice of consecutive groups within the options serves more, or as many
     with fewer turns. So nor does a lower `--turns`.
+20. With any number of antennas, a quarter turn of the whole site changes neither the number served nor
+    the number turned.
 
 ## Other rules
 - Every customer is the same load, so a capacity is a number of customers.

@@ -6,6 +6,9 @@ import ./sites { Antenna }
 // A sweep's time and memory grow with its stages. This many allow any eight antennas in any order.
 const max_stages = 256
 
+// With up to this many antennas, every order can be tried a few times. Each one doubles the time.
+pub const max_for_every_order = 12
+
 // Each handful costs a sweep. With more antennas than this, each still gets one.
 const max_handfuls = 200
 

@@ -263,7 +263,7 @@ test "nine antennas of a few kinds serve the most in any order, and the plan is 
 
 // If better orders ever reach this site's best plan, find another site that they miss.
 test "a plan that another order beats isn't certain" {
-  site = hamlet_site(5, 16)
+  site = hamlet_site(18, 16)
   outcome = make_plan(site)
   expect outcome.plan.served() < site.customers.size and not outcome.is_certainly_fullest
 }
@@ -318,7 +318,7 @@ fn wastes_an_antenna(site: Site, limits: Limits = Limits {}) -> Bool {
 
 // No rule promises the best order, so this keeps the loss from growing where order matters most.
 test "where each hamlet needs its own antenna, few are left out, and the plan says so" {
-  (antennas, most_lost) = each((9, 0), (10, 0), (12, 0), (16, 16))
+  (antennas, most_lost) = each((9, 0), (10, 0), (12, 0), (16, 5))
   var lost = 0
   for seed in 0..20 {
     site = hamlet_site(u32(seed), antennas)

@@ -3,9 +3,8 @@
 // time.
 part of search
 
-// Says whether `fuller_plan` and `plan_reaching` find a plan whenever there is one. Every further
-// antenna would double the time that takes.
-pub fn Search.is_exhaustive(self) -> Bool { @site.antennas.size <= 12 }
+// Says whether `fuller_plan` and `plan_reaching` find a plan whenever there is one.
+pub fn Search.is_exhaustive(self) -> Bool { @site.antennas.size <= max_for_every_order }
 
 // Returns a plan that serves more, if it finds one, and then tries that plan's order from now on.
 // If it returns none, no antenna that's off could serve anyone between this plan's groups.

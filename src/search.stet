@@ -3,7 +3,7 @@
 part reordering
 
 import ./choices { Choices, Terms }
-import ./orders { Orders, handfuls }
+import ./orders { Orders, handfuls, max_for_every_order }
 import ./plans { Aim, Limits, Plan }
 import ./rings { Ring }
 import ./scores { Score, Scorer, max_antennas }
