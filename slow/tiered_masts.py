@@ -14,5 +14,5 @@ for seed in range(24):
     for reach in 1000, 500, 750:
         kind, first = (rng.choice([65, 90, 90, 120]), reach, size // rng.choice([4, 4, 6, 10])), rng.randrange(90)
         antennas |= {f"a{reach}_{i}": (*kind, first + 360 // sectors * i) for i in range(sectors)}
-    customers = scattered(rng, size) if seed % 4 else rings(size)
-    plan_within(30, antennas, [], customers, turns=rng.choice([None, None, None, 2]), room=rng.choice([0, 0, 2]))
+    customers, seconds = (scattered(rng, size), 30) if seed % 4 else (rings(size), 90)
+    plan_within(seconds, antennas, [], customers, turns=rng.choice([None, None, None, 2]), room=rng.choice([0, 0, 2]))

@@ -75,6 +75,12 @@ pub fn Draft.make_fairer(edit self, site: Site, edit search: Search) {
 // Improves all but the number served.
 fn Draft.settle(edit self, site: Site, take search: Search) {
   @spare_turns(edit search)
+
+  // Where orders are missing every cut counts, and each step would have to rule them out again.
+  if site.mounted() > 0 and not search.orders(@terms).is_complete {
+    search.drop_dead_cuts(@plan.served())
+  }
+
   @balance(site, search)
   @widen_room(site, search)
   @plan = with_least_swing(site, @plan)

@@ -78,7 +78,8 @@ pub fn Search.plan_from(self, cut: Int, most: Int, terms: [Terms]) -> Plan? {
 // needn't each rule them out again. The turns that are allowed mustn't grow after this.
 pub fn Search.drop_dead_cuts(edit self, most: Int) {
   terms = @loosest_terms()
-  @live = live_cuts(@sweeper(terms), @ring.lap(), @cuts(@choices(terms), @orders(terms)), most)
+  (sweeper, cuts) = @sweeper_for_cuts(terms, @orders(terms))
+  @live = live_cuts(sweeper, @ring.lap(), cuts, most)
 }
 
 fn Search.cuts(self, choices: [Choices], orders: Orders) -> Cuts {
@@ -90,15 +91,21 @@ fn Search.cuts(self, choices: [Choices], orders: Orders) -> Cuts {
   if orders.is_complete { cuts_to_try(choices, @ring.lap()) } else { all_cuts(@ring.lap()) }
 }
 
-// Returns the plan that serves the most on these terms and in these orders, or none if that's fewer
-// than `needed`. No plan serves more than `ceiling`.
-fn Search.best_plan(self, terms: [Terms], orders: Orders, needed: Int, ceiling: Int) -> Found? {
+// Returns the cuts to try, and a sweeper that's ready for them.
+fn Search.sweeper_for_cuts(self, terms: [Terms], orders: Orders) -> (Sweeper, Cuts) {
   choices = @choices(terms)
   cuts = @cuts(choices, orders)
   var sweeper = Sweeper.new(choices, orders.chains, @budget(terms))
 
   // A few cuts take too few sweeps to repay the search for prices.
   if cuts.spread() > 10 { sweeper.set_prices(cuts.first, cuts.first + @ring.lap()) }
+  (sweeper, cuts)
+}
+
+// Returns the plan that serves the most on these terms and in these orders, or none if that's fewer
+// than `needed`. No plan serves more than `ceiling`.
+fn Search.best_plan(self, terms: [Terms], orders: Orders, needed: Int, ceiling: Int) -> Found? {
+  (sweeper, cuts) = @sweeper_for_cuts(terms, orders)
   cut = try best_cut(sweeper, @ring.lap(), cuts, needed, ceiling, @live)
   sweep = sweeper.sweep(cut, cut + @ring.lap(), needed) else panic("this cut was swept before")
   Found { plan: @plan_of(sweeper.runs(sweep)), cut }
