@@ -76,8 +76,9 @@ These hold for kept antennas too, and with `--whole`. "Within the options" means
 - "Cut off" is only said of a customer who is at least `--room` inside both edges of that beam. Failing
   that, "too near its edge" names the first antenna in the file that faces them, reaches them and isn't
   full. The other reasons take no account of the options.
-- Six antennas and 600 customers take under a second, or under two if they're mounted and up to 120°
-  wide. Beams that are nearly full circles may take longer.
+- The only times that are promised are README.md's two: under two seconds for six antennas and 600
+  customers, and under 30 for three tiers of mounted sectors and up to 2,000 scattered customers. Where
+  speed and fewer turns pull apart, fewer turns win.
 - Past twelve antennas, it's enough to warn that another order may serve more. That warning is only
   about the number served, so a plan without it may still turn more antennas than it has to.
 - Two antennas can't share a name, and nor can two customers. A site needs at least one antenna.

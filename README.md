@@ -117,23 +117,46 @@ With `--whole`, the rooms in this section are those before rounding. So where tw
 the antennas' lines can change a printed room by up to half a degree.
 
 With up to eight antennas, the plan is the best by that order, so reordering the antennas' lines
-never changes the number served or turned, the sorted shares or the sorted rooms. With more than eight,
-turns, balance and room are best effort, and can depend on the order of the lines, but a plan that
-turns anything still serves more than `--turns 0` would. If there are then too many orders
-of the antennas around the mast to try them all, it moves a few antennas at a time for as long as that
-serves more. That can still miss the best order, and the plan says so if it could have cost a customer.
-Where `--turns` is below the number mounted, equal antennas at different bearings count as different
-kinds, so that warning is more common.
+never changes the number served or turned, the sorted shares or the sorted rooms.
 
-Six antennas and 600 customers usually take under a tenth of a second, and eight with 2,000 under a
-second. The slowest sites have wide, overlapping beams of different ranges over evenly spread
-customers. Those take up to three seconds for six antennas and 600 customers, 20 to 30 seconds or more
-for eight to twelve and 2,000, and minutes for four and 100,000. Four identical antennas with a million
-customers took 6 to 17 seconds.
+With nine to twelve, it still serves the most and turns the fewest. So a lower `--turns` never serves
+more, or as many with fewer turns. Balance and room are best effort, and can depend on the order of the
+lines.
 
-Mounted antennas take longer. Six of up to 120° with 600 customers usually take under a tenth of a
-second, and the slowest of 3,000 hard sites took 1.2 seconds. Twelve with 600 customers took 5 to 20
-seconds or more, a hundred with 1,000 took 30, and four with a million took about a minute.
+With more than twelve, turns are best effort too, but a plan that turns anything still serves more than
+`--turns 0` would. If there are too many orders of the antennas around the mast to try them all, it moves
+a few antennas at a time for as long as that serves more. It does that with the site at each quarter
+turn, and keeps the best. That can still miss the best order, and the plan warns if it could have cost
+a customer. Where `--turns` is below the number mounted, equal antennas at different bearings count as
+different kinds, so that warning is more common. It's printed from nine antennas up, though with up to
+twelve no other order does serve more.
+
+With any number of antennas, a quarter turn of the whole site changes neither the number served nor the
+number turned.
+
+## How long it takes
+Two times are promised, with any options, and scripts test them:
+- Six antennas and 600 customers take under two seconds, mounted or not.
+- Three tiers of three or four mounted sectors, with up to 2,000 scattered customers, take under 30 seconds.
+
+These are the slowest that were measured, on a machine with four cores. Wide, overlapping beams of
+different ranges over evenly spread customers take the longest, and most sites are much quicker.
+
+| Antennas | Customers | Sites tried | Slowest |
+|-|-|-:|-:|
+| 6 | 600 | 1,200 | 1.4 s |
+| 6 | 20,000, on perfect rings | 1 | 2 min |
+| 8 | 2,000 | 20 | 21 s |
+| 9 to 12, mounted | up to 300 | 160 | 2 s |
+| 9 or 12, mounted in tiers | up to 2,000, scattered | 24 | 12 s |
+| 9 or 12, mounted in tiers | up to 2,000, on perfect rings | 6 | 46 s |
+| 9 to 12, all different | up to 2,000 | 32 | 80 s |
+| 12 | 20,000 | 5 | several minutes |
+| 13 to 20, mounted | up to 300 | 40 | 6 s |
+| 100, mounted | 1,000 | 1 | 1 min |
+| 4, identical | a million | 2 | 35 s |
+
+Past twelve antennas, it uses up to three cores.
 
 ## What's proved, checked and tested
 **Checked on every run,** before anything is printed. The check is proved to accept exactly the plans
@@ -167,7 +190,9 @@ that keep these rules, and a plan that fails it stops the program.
 
 **Both lists rest on things that are only tested.** One is that the order really runs clockwise from due
 north, and that each hundredth of a degree points where it should. All 36,000 are compared with
-trigonometry. The others are reading the site and the options, and turning the plan into text.
+trigonometry. The others are reading the site and the options, and turning the plan into text. Past
+twelve antennas, so is turning the site a quarter turn and its plan back, though the check above is of
+the site as it was given.
 
 The compiler also ensures that reading, planning and reporting use no clock, random numbers or other
 outside input, so the same file and options get the same plan.
@@ -180,16 +205,19 @@ outside input, so the same file and options get the same plan.
   skip cuts of the ring are compared with every cut that they cover, on sites of up to 100 customers.
 - That reordering up to eight antennas, or turning the site a quarter turn, changes neither the number
   served, the shares nor the rooms. Reordering doesn't change the number turned either.
+- With nine to twelve antennas, that the plan serves the most and turns the fewest. Sites of 20 customers
+  are compared with the plain search, and a script tries every `--turns` on a dozen of up to 120.
+- With 9 to 16 antennas, that a quarter turn changes neither the number served nor the number turned.
+- That the forecasts which let a sweep skip places are never too low, and change no total.
 - With up to eight antennas and no `--turns`, that a plan that has been carried out needs no more turns.
 - With up to fourteen antennas, that a plan that turns anything serves more than `--turns 0`, and with
   up to eleven, that equal antennas swing the least.
 - That `--whole` gives the same groups as without it, and that its printed aims swing the least. A script
   compares the two plans by trigonometry, on 400 small sites and one of 100,000 customers.
-- With nine to twelve antennas, that the plan serves the most in the orders that are tried, and the
-  most in any order unless it says otherwise. Also that, in those orders, no load can be lowered and
-  no room widened without hurting an antenna that's no better off, or leaving another as badly off.
-- How many customers the missing orders cost. On the test sites it's under 1% in all with nine to
-  twelve antennas. With sixteen that each suit one hamlet it's about 1% in all, but 10% on one site.
+- With nine and eleven antennas, that in the orders that are tried for balance, no load can be lowered
+  and no room widened without hurting an antenna that's no better off, or leaving another as badly off.
+- How many customers the missing orders cost, past twelve antennas. With sixteen that each suit one
+  hamlet it's five customers over 20 sites, all of them on one.
 - With nine to twenty antennas, that none is switched off while it could serve someone who's left out
   between the others' groups. With mounted antennas and options, that's tested for nine and fourteen.
 - That the search always ends, and always passes the check.
