@@ -151,7 +151,7 @@ different ranges over evenly spread customers take the longest, and most sites a
 | 9 or 12, mounted in tiers | up to 2,000, scattered | 24 | 12 s |
 | 9 or 12, mounted in tiers | up to 2,000, on perfect rings | 6 | 46 s |
 | 9 to 12, all different | up to 2,000 | 32 | 80 s |
-| 12 | 20,000 | 5 | several minutes |
+| 12 | 20,000 | 5 | unfinished after 8 min |
 | 13 to 20, mounted | up to 300 | 40 | 6 s |
 | 100, mounted | 1,000 | 1 | 1 min |
 | 4, identical | a million | 2 | 35 s |
