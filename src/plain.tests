@@ -6,7 +6,7 @@ import ./plans { Limits }
 import ./rings { Ring }
 import ./sites { Antenna, Site }
 
-const max_antennas = 12
+const max_antennas = 13
 
 // Returns the merit of the best plan.
 pub fn plain_best(site: Site, limits: Limits = Limits {}) -> Merit {

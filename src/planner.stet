@@ -18,6 +18,7 @@ pub data Outcome { plan: Plan, is_certainly_fullest: Bool }
 pub fn make_plan(site: Site, limits: Limits = Limits {}) -> Outcome uses nothing {
   claim is_safe(site, result.plan)
   claim is_within(site, limits, result.plan)
+  claim if site.antennas.size <= 12 { result.is_certainly_fullest }
 
   outcome = if site.antennas.size <= max_for_every_order {
     exact = search_for(site, limits)

@@ -384,13 +384,26 @@ test "past eight antennas, just those that were knocked off their hamlets are tu
   expect merit.served == site.customers.size and merit.turns == knocked
 }
 
-test "nine mounted antennas serve the most within the limits, unless the plan says otherwise" {
+test "nine mounted antennas serve the most within the limits, and the plan is certain" {
   seed = u32(each(0..8))
   (site, limits) = (mounted_site(seed, 9, 12), random_limits(seed))
   outcome = make_plan(site, limits)
-  most = plain_best(site, limits).served
-  expect outcome.plan.served() == most
-    or (outcome.plan.served() < most and not outcome.is_certainly_fullest)
+  expect outcome.is_certainly_fullest and outcome.plan.served() == plain_best(site, limits).served
+}
+
+test "past twelve antennas, a plan that's certain serves the most within the limits" {
+  set_time_limit(120s)
+  var certain_with_some_left_out = 0
+  for seed in u32(0)..12 {
+    unmounted = with_kinds(even_site(seed, 13, 12), [1, 2, 3, 13][seed % 4])
+    site = if seed % 3 == 0 { unmounted } else { mounted(unmounted, seed) }
+    outcome = make_plan(site, random_limits(seed))
+    if not outcome.is_certainly_fullest { continue }
+    expect outcome.plan.served() == plain_best(site, random_limits(seed)).served
+    if outcome.plan.served() < Ring.of(site).lap() { certain_with_some_left_out += 1 }
+  }
+
+  expect certain_with_some_left_out >= 3
 }
 
 // Narrow beams of small capacity make the order matter most, and so do random bearings.

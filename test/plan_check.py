@@ -102,7 +102,7 @@ class PrintedPlan:
         mounted = sum(antenna.aimed is not None for antenna in self.antennas.values())
         noun = "antenna" if mounted == 1 else "antennas"
         turning = [f"Turning {len(self.turned)} of {mounted} mounted {noun}."] if mounted else []
-        assert self.summary[1:] == turning or (self.summary[1:] == turning + [CAVEAT] and len(self.antennas) > 8), self.summary
+        assert self.summary[1:] == turning or (self.summary[1:] == turning + [CAVEAT] and len(self.antennas) > 12), self.summary
         assert self.max_turns is None or len(self.turned) <= self.max_turns
         self.check_swings()
 
