@@ -737,20 +737,20 @@ test "past eight antennas, none is turned for nothing" with scenarios {
 }
 
 test "says so when another order of the antennas might serve more" with scenarios {
-  lines = List.filled_by(10, i => "customer c{i} {i} 9\n")
-    + List.filled_by(9, i => "antenna a{i} width 1 range {90 + i} capacity 2\n")
+  lines = List.filled_by(14, i => "customer c{i} {i} 9\n")
+    + List.filled_by(13, i => "antenna a{i} width 1 range {90 + i} capacity 2\n")
   with_tool(() => {
     expect run_command("", input: lines.join("")).stdout
-      .starts_with("Serving 9 of 10 customers.\nThere are too many kinds of antenna")
+      .starts_with("Serving 13 of 14 customers.\nThere are too many kinds of antenna")
   })
 }
 
 test "that warning follows the number of turns" with scenarios {
-  lines = List.filled_by(10, i => "customer c{i} {i} 9\n")
-    + List.filled_by(9, i => "antenna a{i} width 1 range {90 + i} capacity 2 aimed 180\n")
+  lines = List.filled_by(14, i => "customer c{i} {i} 9\n")
+    + List.filled_by(13, i => "antenna a{i} width 1 range {90 + i} capacity 2 aimed 180\n")
   with_tool(() => {
     expect run_command("--turns 2", input: lines.join("")).stdout.starts_with(
-      "Serving 2 of 10 customers.\nTurning 2 of 9 mounted antennas.\nThere are too many kinds"
+      "Serving 2 of 14 customers.\nTurning 2 of 13 mounted antennas.\nThere are too many kinds"
     )
   })
 }

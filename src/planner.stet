@@ -12,6 +12,7 @@ import ./search { Search }
 import ./sites { Site }
 import ./swings { with_least_swing }
 
+// Unless the plan is certainly the fullest, its report warns that another order may serve more.
 pub data Outcome { plan: Plan, is_certainly_fullest: Bool }
 
 // With no clock, random numbers or other port, the same site always gets the same plan.
@@ -48,7 +49,8 @@ fn search_for(site: Site, limits: Limits) -> Outcome {
     draft.make_fairer(site, edit search)
   }
 
-  Outcome { plan: draft.plan, is_certainly_fullest: search.is_certainly_most(draft.plan.served()) }
+  is_certainly_fullest = search.is_exhaustive() or search.is_certainly_most(draft.plan.served())
+  Outcome { plan: draft.plan, is_certainly_fullest }
 }
 
 fn rounded(site: Site, limits: Limits, exact: Outcome) -> Outcome {

@@ -240,8 +240,10 @@ test "with too many antennas to try every order, a plan that can't be beaten is 
 }
 
 test "so is one that fills every antenna" {
-  outcome = make_plan(site_file.parse(different_antennas(9, 20) + village("n", 100, 30)))
-  expect outcome.is_certainly_fullest and outcome.plan.loads() == List.filled(9, 3)
+  count = each(9, 13)
+  outcome =
+    make_plan(site_file.parse(different_antennas(count, 20) + village("n", 100, 3 * count + 3)))
+  expect outcome.is_certainly_fullest and outcome.plan.loads() == List.filled(count, 3)
 }
 
 test "past eight antennas, no plan in the orders that are tried serves more" {

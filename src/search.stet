@@ -57,7 +57,7 @@ pub fn Search.fullest_plan(self) -> Found {
 }
 
 // Says whether `served`, which the fullest plan serves, is plainly the most in any order. Where it
-// isn't, the plan warns of that, even if `fuller_plan` goes on to try every order.
+// isn't, `fuller_plan` goes on to try more orders.
 pub fn Search.is_certainly_most(self, served: Int) -> Bool {
   terms = @loosest_terms()
   @orders(terms).is_complete or served == min(@ring.lap(), terms.sum(each => each.max_load))
