@@ -1,9 +1,7 @@
 # Notes
 
 ## Open questions about the spec
-- **Should the warning about other orders go, with nine to twelve antennas?** The ticket says that it
-  stays, so it's printed just where it was before. But those masts now get the most customers in any
-  order (rule 19), so there it's a false alarm. It only matters from thirteen antennas up.
+None.
 
 ## Rules that must always hold
 These hold for kept antennas too, and with `--whole`. "Within the options" means within `--turns` and
@@ -15,8 +13,8 @@ These hold for kept antennas too, and with `--whole`. "Within the options" means
 5. An aim that is off by no more than its room for error still keeps rules 1 and 4.
 6. Every group is consecutive, and customers on either side of due north are neighbors, like any
    others.
-7. No other choice of consecutive groups within the options serves more customers, unless the plan
-   says that it may.
+7. With any number of antennas, no other choice of consecutive groups within the options serves more
+   customers, unless the plan warns that another order may.
 8. With up to eight antennas, no choice of consecutive groups within the options beats the printed
    plan: by the number served, then the fewest turned, then the sorted shares, then the sorted rooms.
 9. With up to eight antennas, reordering their lines never changes the number served, the number
@@ -39,6 +37,8 @@ These hold for kept antennas too, and with `--whole`. "Within the options" means
     with fewer turns. So nor does a lower `--turns`.
 20. With any number of antennas, a quarter turn of the whole site changes neither the number served nor
     the number turned.
+21. With up to twelve antennas, no plan warns that another order may serve more. Those that are switched
+    off count toward the twelve.
 
 ## Other rules
 - Every customer is the same load, so a capacity is a number of customers.
@@ -79,6 +79,8 @@ These hold for kept antennas too, and with `--whole`. "Within the options" means
 - The only times that are promised are README.md's two: under two seconds for six antennas and 600
   customers, and under 30 for three tiers of mounted sectors and up to 2,000 scattered customers. Where
   speed and fewer turns pull apart, fewer turns win.
-- Past twelve antennas, it's enough to warn that another order may serve more. That warning is only
-  about the number served, so a plan without it may still turn more antennas than it has to.
+- With thirteen or more antennas, it's enough to warn that another order may serve more. A plan does so
+  if there are too many kinds to try every order, unless it fills every antenna, or serves everyone whom
+  some antenna could serve with no options. That warning is only about the number served, so a plan
+  without it may still turn more antennas than it has to.
 - Two antennas can't share a name, and nor can two customers. A site needs at least one antenna.

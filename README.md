@@ -126,10 +126,15 @@ lines.
 With more than twelve, turns are best effort too, but a plan that turns anything still serves more than
 `--turns 0` would. If there are too many orders of the antennas around the mast to try them all, it moves
 a few antennas at a time for as long as that serves more. It does that with the site at each quarter
-turn, and keeps the best. That can still miss the best order, and the plan warns if it could have cost
-a customer. Where `--turns` is below the number mounted, equal antennas at different bearings count as
-different kinds, so that warning is more common. It's printed from nine antennas up, though with up to
-twelve no other order does serve more.
+turn, and keeps the best. That can still miss the best order, so the plan warns, just below its counts:
+
+    There are too many kinds of antenna to try every order, so another may serve more.
+
+**That warning only appears with thirteen or more antennas,** counting those that are switched off. Even
+then it's left out if there are few enough kinds to try every order, if every antenna is full, or if the
+plan serves everyone whom some antenna could serve with no options. Where `--turns` is below the number
+mounted, equal antennas at different bearings count as different kinds, so the warning is more common.
+A plan without it serves the most that consecutive groups can, within the options.
 
 With any number of antennas, a quarter turn of the whole site changes neither the number served nor the
 number turned.
@@ -175,6 +180,8 @@ that keep these rules, and a plan that fails it stops the program.
   both edges. That another group is in the way is only tested.
 - Each antenna's list has just its customers, with their own bearings. Its beam's edges are those that
   were checked.
+- With up to twelve antennas, the planner never asks for the warning about other orders. That such a plan
+  really serves the most is only tested.
 - The count of turns is right. An antenna that's off says "not clear of forbidden directions" exactly
   when it should.
 - For a given stretch of bearings, a safe aim is found if there is one. Before any rounding by `--whole`,
@@ -207,6 +214,8 @@ outside input, so the same file and options get the same plan.
   served, the shares nor the rooms. Reordering doesn't change the number turned either.
 - With nine to twelve antennas, that the plan serves the most and turns the fewest. Sites of 20 customers
   are compared with the plain search, and a script tries every `--turns` on a dozen of up to 120.
+- With thirteen antennas, that a plan without the warning serves the most. Sites of 12 customers are
+  compared with the plain search.
 - With 9 to 16 antennas, that a quarter turn changes neither the number served nor the number turned.
 - That the forecasts which let a sweep skip places are never too low, and change no total.
 - With up to eight antennas and no `--turns`, that a plan that has been carried out needs no more turns.
@@ -221,6 +230,6 @@ outside input, so the same file and options get the same plan.
 - With nine to twenty antennas, that none is switched off while it could serve someone who's left out
   between the others' groups. With mounted antennas and options, that's tested for nine and fourteen.
 - That the search always ends, and always passes the check.
-- Reading the site and the options, and printing the plan, including "keep as mounted", "turn from"
-  and "too tight to round". A script checks every printed line by trigonometry, on 1,200 small sites
-  and on a few of up to 100,000 customers.
+- Reading the site and the options, and printing the plan, including "keep as mounted", "turn from",
+  "too tight to round" and the warning. A script checks every printed line by trigonometry, on 1,200
+  small sites and on a few of up to 100,000 customers.
