@@ -2,6 +2,7 @@
 // antennas and a number of turns, and its row holds the most that they can serve before each place.
 part endings, prices
 
+import hint
 import ./choices { Choices }
 import ./compass { Tick }
 import ./scores { Score, Scorer }
@@ -132,7 +133,7 @@ pub fn Sweeper.sweep(self, start: Int, end: Int, needed: Int, keeps_ties: Bool =
   if needed > min(@largest_load(), end - start) { return none }
   forecast = @forecast(start, end, needed)
   if forecast is some(known) and known.most() < needed { return none }
-  var rows = List<Row>(), gains = List.filled(end - start + 1, 0)
+  var rows = List<Row>(), gains = List.filled(end + 1, 0)
   for index, stage in @stages {
     least = needed - (@largest_load() - stage.largest_load)
     var row = if index == 0 {
@@ -191,38 +192,57 @@ fn Sweeper.next_row(
 // Raises this row to what's served where one more antenna's group ends, after `before`. A start's
 // gain, plus the count at the run's end, gives the total. `gains` is just room to work in.
 //
-// Each end needs the best gain in a window of starts, which only moves forward. So the starts are
-// split at `pivot`. Before it, `gains` has the best from each start up to it. After it, `newer`
-// does. These places all count from `before.first`.
+// Each end needs the best gain in a window of starts, which only moves forward. So the ends go in
+// blocks, whose windows all hold the start `pivot`. `gains` has the best from each start up to it,
+// and `newer` has the best after it. The indexes `next`, `past` and `i` count from `from`.
 fn Row.improve(edit self, before: Row, choices: Choices, edit gains: [Int]) {
+  hint.no_inline()  // Most of a run is spent here, and its loops need the registers.
+
   (from, to) = (max(@first, before.first), min(@last(), choices.latest_end[before.last()]))
   if from > to { return }
-  (first, earlier) = (before.first, before.served[..])
-  (counts, earliest) = (choices.in_range_before[first..], choices.earliest_start[from..=to])
-  var pivot = 0, newer = Int.min_value()
-  for i, edit served in @served[from - @first..=to - @first] {
-    (oldest, end) = (max(earliest[i] - first, 0), from - first + i)
+  (counts, earliest) = (choices.in_range_before[from..=to], choices.earliest_start[from..=to])
+  earlier = before.served[min(from - before.first, before.served.size)..]
+  edit served = @served[from - @first..=to - @first]
+  var next = 0
+  while next < served.size {
+    (oldest, end) = (earliest[next], from + next)
 
     // Most places are outside a kept beam, and there the group is empty.
     if oldest == end {
-      served = max(served, earlier[end])
+      served[next] = max(served[next], earlier[next])
+      next += 1
       continue
     }
 
-    if end < earlier.size { newer = max(newer, earlier[end] - counts[end]) }
-    if pivot <= oldest {
-      pivot = min(end + 1, earlier.size)
-      var gain = Int.min_value()
-      for start in reverse oldest..pivot {
-        gain = max(gain, earlier[start] - counts[start])
-        gains[start] = gain
-      }
-
-      newer = Int.min_value()
+    pivot = min(end, before.last())
+    before.fill_gains(choices, oldest, pivot, edit gains)
+    past = min(choices.latest_end[pivot] + 1 - from, served.size)
+    var newer = Int.min_value()
+    for i in next..min(past, earlier.size) {
+      newer = max(newer, earlier[i] - counts[i])
+      served[i] = max(served[i], max(gains[earliest[i]], newer) + counts[i])
     }
 
-    served = max(served, max(gains[oldest], newer) + counts[end])
+    // Beyond `before`, there are no more starts.
+    for i in max(next, earlier.size)..past {
+      served[i] = max(served[i], max(gains[earliest[i]], newer) + counts[i])
+    }
+
+    next = past
   }
+}
+
+// Gives each start from `oldest` through `pivot` the best gain from there through `pivot`. A start
+// that's before this row has none of its own.
+fn Row.fill_gains(self, choices: Choices, oldest: Int, pivot: Int, edit gains: [Int]) {
+  first = max(oldest, @first)
+  var best = Int.min_value()
+  for start in reverse first..=pivot {
+    best = max(best, @at(start) - choices.in_range_before[start])
+    gains[start] = best
+  }
+
+  if oldest < first { gains[oldest..first].fill(best) }
 }
 
 // Makes the row run from its first hopeful place to its last, which may be as late as `end`.

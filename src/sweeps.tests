@@ -116,6 +116,32 @@ fn sample_site(seed: u32, antennas: Int) -> Site {
   if seed % 4 == 0 { site } else { mounted(site, seed) }
 }
 
+fn random_row(edit rng: random.Rng, lap: Int) -> Row {
+  first = rng.below(lap + 1)
+  Row { first, served: List.filled_by(1 + rng.below(lap + 1), _ => rng.below(20)).sorted() }
+}
+
+test "a row is raised to the best of all the runs that end at each place" (seed: u32) {
+  site = sample_site(seed, 3)
+  lap = Ring.of(site).lap()
+  any_order = any_order_sweeper(site, 1)
+  var rng = random.new(seed), gains = List.filled(2 * lap + 1, 0)
+  for role in any_order.roles() {
+    choices = any_order.choices_for(role)
+    before = random_row(edit rng, lap)
+    var row = random_row(edit rng, lap), expected = copy row.served
+    for i, edit served in expected {
+      end = row.first + i
+      for start in max(before.first, choices.earliest_start[end])..=min(before.last(), end) {
+        served = max(served, before.at(start) + choices.load(start, end))
+      }
+    }
+
+    row.improve(before, choices, edit gains)
+    expect row.served == expected
+  }
+}
+
 type UpToSix = Int where 1 <= it <= 6
 
 // A sweep that needs nobody and keeps its ties has every place in every row.
