@@ -2,7 +2,6 @@
 // antennas and a number of turns, and its row holds the most that they can serve before each place.
 part endings, prices
 
-import hint
 import ./choices { Choices }
 import ./compass { Tick }
 import ./scores { Score, Scorer }
@@ -196,8 +195,6 @@ fn Sweeper.next_row(
 // blocks, whose windows all hold the start `pivot`. `gains` has the best from each start up to it,
 // and `newer` has the best after it. The indexes `next`, `past` and `i` count from `from`.
 fn Row.improve(edit self, before: Row, choices: Choices, edit gains: [Int]) {
-  hint.no_inline()  // Most of a run is spent here, and its loops need the registers.
-
   (from, to) = (max(@first, before.first), min(@last(), choices.latest_end[before.last()]))
   if from > to { return }
   (counts, earliest) = (choices.in_range_before[from..=to], choices.earliest_start[from..=to])
