@@ -78,3 +78,21 @@ def plan_within(seconds, *site, **options):
     took = seconds_used() - before
     assert took < seconds, f"{took:.1f} s for {site[0]}, {options}"
     return plan
+
+
+def large_mast(rng, count):
+    """Most have tiers of equal sectors. The rest have antennas that all differ, and may not be mounted."""
+    size = rng.randint(40, 120)
+    antennas, is_tiered, is_mounted = {}, rng.randrange(3), rng.randrange(5)
+    for i in range(count):
+        if i % 4 == 0 or not is_tiered:
+            kind = (rng.choice([20, 30, 45, 65, 90]), rng.randint(600, 1100), rng.randint(size // count, 2 * size // count))
+            first = rng.randrange(360)
+        antennas[f"a{i}"] = (*kind, (first + 90 * i) % 360) if is_mounted else kind
+    forbidden = [(start, start + 3) for start in rng.sample(range(350), rng.choice([0, 0, 1]))]
+    return antennas, forbidden, scattered(rng, size)
+
+
+def counts(*site, **options):
+    plan = checked_plan(*site, **options)
+    return len(plan.servers), len(plan.turned)
