@@ -1,6 +1,6 @@
 // These tests run the real main on a simulated machine.
 import tasks
-import server/scenarios { CommandResult, run_command, start_command }
+import server/scenarios { CommandResult, run_command, start_command, write_file }
 
 const farm = """
   mast 100 100
@@ -967,6 +967,168 @@ test "thirteen that serve everyone don't" with scenarios {
   expect_plan("--turns 0", [three_tiers, fourth_tier, link, faced].join("\n"), plan)
 }
 
+test "a named file can have a mast line, comments and CR LF" with scenarios {
+  site = """
+    # The ridge mast
+    mast 100 -50
+
+    antenna north width 60 range 20 capacity 3  # new this year
+    forbid 170 190 # the airstrip
+    customer ash 98 -41
+    customer birch 103 -42
+    customer hut 100 -50
+    customer hangar 100 -55
+    customer summit 130 -49
+    """
+  plan = """
+    Serving 2 of 5 customers.
+
+    north: aim 4.02° ± 13.45°, beam 334.02° to 34.02°, load 2 of 3
+      ash at 347.47°
+      birch at 20.55°
+
+    Left out:
+      hut: at the mast itself, in no direction
+      hangar: in a forbidden direction
+      summit: out of every antenna's range
+    """
+  with_tool(() => {
+    write_file("ridge.site", "{site}\n".replace("\n", "\r\n"))
+    expect run_command("ridge.site") == CommandResult { stdout: "{plan}\n" }
+  })
+}
+
+test "with every direction forbidden, every antenna is switched off" with scenarios {
+  site = """
+    antenna north width 60.0 range 20 capacity 3 aimed 0.00
+    antenna spare width 30.0 range 20 capacity 3
+    forbid 0 360
+    customer ash -2 9
+    customer birch 3 -8
+    """
+  plan = """
+    Serving 0 of 2 customers.
+    Turning 0 of 1 mounted antenna.
+
+    north: switch off, not clear of forbidden directions
+
+    spare: switch off, no customers
+
+    Left out:
+      ash: in a forbidden direction
+      birch: in a forbidden direction
+    """
+  expect_plan("-", site, plan)
+}
+
+test "a customer can be too near a forbidden direction, or in too narrow a gap" with scenarios {
+  site = """
+    antenna north width 40.0 range 20000 capacity 3
+    forbid 90
+    forbid 180
+    forbid 210
+    customer ash -20 90
+    customer birch 10000 1
+    customer cedar -20 -90
+    """
+  plan = """
+    Serving 1 of 3 customers.
+
+    north: aim 347.48° ± 19.99°, beam 327.48° to 7.48°, load 1 of 3
+      ash at 347.47°
+
+    Left out:
+      birch: less than 0.01° from a forbidden direction
+      cedar: no antenna in range fits between the forbidden directions on either side
+    """
+  expect_plan("", site, plan)
+}
+
+test "a customer can be in a full beam, or beyond the beam that faces them" with scenarios {
+  site = """
+    antenna near width 60.0 range 10 capacity 2
+    antenna far width 20.0 range 50 capacity 2
+    customer ash 1 8
+    customer birch 2 8
+    customer cedar 4 7
+    customer elm 3 30
+    customer fir 1 -30
+    customer hazel 2 -40
+    """
+  plan = """
+    Serving 4 of 6 customers.
+
+    near: aim 10.58° ± 26.54°, beam 340.58° to 40.58°, load 2 of 2
+      ash at 7.12°
+      birch at 14.03°
+
+    far: aim 177.62° ± 9.51°, beam 167.62° to 187.62°, load 2 of 2
+      hazel at 177.13°
+      fir at 178.09°
+
+    Left out:
+      cedar: in the beam of near, which is full
+      elm: in the direction of near, but out of its range
+    """
+  expect_plan("", site, plan)
+}
+
+test "a customer can be cut off from a group by another" with scenarios {
+  site = """
+    antenna near width 90.0 range 10 capacity 3
+    antenna far width 90.0 range 99 capacity 3
+    customer ash 0 5
+    customer birch 10 50
+    customer cedar 2 5
+    customer elm 30 50
+    customer fir 40 50
+    """
+  plan = """
+    Serving 4 of 5 customers.
+
+    near: aim 10.91° ± 34.09°, beam 325.91° to 55.91°, load 2 of 3
+      ash at 0.00°
+      cedar at 21.80°
+
+    far: aim 34.81° ± 41.15°, beam 349.81° to 79.81°, load 2 of 3
+      elm at 30.96°
+      fir at 38.65°
+
+    Left out:
+      birch: in the beam of far, but cut off from its group by another
+    """
+  expect_plan("", site, plan)
+}
+
+test "an aim goes to its other side if the nearest whole degree isn't safe" with scenarios {
+  site = """
+    antenna north width 46.0 range 20 capacity 3
+    forbid 46
+    customer ash 0 7
+    customer birch 5 5
+    """
+  plan = """
+    Serving 2 of 2 customers.
+
+    north: aim 22.00° ± 0.00°, beam 359.00° to 45.00°, load 2 of 3
+      ash at 0.00°
+      birch at 45.00°
+    """
+  expect_plan("--whole", site, plan)
+}
+
+test "two customers with one name are a mistake on the later line" with scenarios {
+  site = """
+    antenna north width 60 range 20 capacity 3
+    customer ash 0 7
+    customer ash 5 5
+    """
+  with_tool(() => {
+    expect run_command("", input: "{site}\n")
+      == CommandResult { exit_code: 1, stderr: "aim: line 3: another customer has this name\n" }
+  })
+}
+
 test "a mistake in the site exits with 1, and prints no plan" with scenarios {
   with_tool(() => {
     expect run_command("", input: "{farm}\nmast 1")
@@ -986,6 +1148,8 @@ test "a missing file or a wrong option exits with 2" with scenarios {
   with_tool(() => {
     expect run_command("x")
       == CommandResult { exit_code: 2, stderr: "aim: \"x\": no such file or folder\n" }
+    expect run_command("missing.site")
+      == CommandResult { exit_code: 2, stderr: "aim: \"missing.site\": no such file or folder\n" }
     expect run_command("--fast").exit_code == 2
     expect run_command("--help").stdout.contains("customer NAME EAST NORTH")
     expect run_command("--help").stdout.contains("[aimed BEARING]")
