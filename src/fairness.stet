@@ -1,7 +1,6 @@
 // Improves a plan without losing a customer, always helping the antenna that's worst off first.
-// `balance` and `widen_room` settle ties by the antennas' order, so they can miss the best plan.
 import ./choices { Terms }
-import ./plans { Limits, Plan }
+import ./plans { Plan }
 import ./search { Found, Search }
 import ./sites { Site }
 import ./swings { with_least_swing }
@@ -9,20 +8,26 @@ import ./swings { with_least_swing }
 // A plan that serves the most, and the terms that it has been held to so far.
 pub type Draft { pub readonly plan: Plan, cut: Int, terms: List<Terms> }
 
-pub fn Draft.new(search: Search) -> Draft { Draft.of(search, search.fullest_plan()) }
-
-fn Draft.of(search: Search, fullest: Found) -> Draft {
+pub fn Draft.new(search: Search, fullest: Found) -> Draft {
   Draft { plan: fullest.plan, cut: fullest.cut, terms: search.loosest_terms() }
 }
 
+// Starts again from a plan that serves more, and says whether it found one.
+pub fn Draft.serve_more_by_handfuls(edit self, edit search: Search) -> Bool {
+  fuller = search.fuller_by_handfuls(Found { plan: @plan, cut: @cut }) else return false
+  self = Draft.new(search, fuller)
+  true
+}
+
 // Leaves the search with the fewest turns that still serve as many. This comes before any steps.
-pub fn Draft.spare_turns(edit self, edit search: Search) {
+// `reach` looks for a plan that serves a given number, within the turns that the search allows.
+pub fn Draft.spare_turns(edit self, edit search: Search, reach: fn(edit Search, Int) -> Found?) {
   var least = 0, enough = search.max_turns()
   while least < enough {
     attempt = (least + enough) / 2
     search.allow_turns(attempt)
-    if search.plan_reaching(@plan.served()) is some(found) {
-      (self, enough) = (Draft.of(search, found), attempt)
+    if reach(edit search, @plan.served()) is some(found) {
+      (self, enough) = (Draft.new(search, found), attempt)
     } else {
       least = attempt + 1
     }
@@ -45,51 +50,12 @@ pub fn Draft.make_fairest(edit self, site: Site, search: Search) {
   @plan = with_least_swing(site, search.fairest_plan(@plan.served(), @terms))
 }
 
-// Does what it can for any number of antennas. Evening out the loads may free an antenna or open a
-// gap, so that another order serves more, and then it starts again from there.
-pub fn Draft.make_fairer(edit self, site: Site, edit search: Search) {
-  _ = @serve_more(edit search)
-  if search.is_exhaustive() {
-    @settle(site, search)
-    return
-  }
-
-  // Best effort could miss a plan that needs no climb, so a turn has to beat what `--turns 0`
-  // gives.
-  if search.max_turns() > 0 {
-    var still = Search.new(site, Limits { ..search.limits, max_turns: 0 })
-    var unturned = Draft.new(still)
-    unturned.make_fairer(site, edit still)
-    if unturned.plan.served() >= @plan.served() {
-      self = unturned
-      if not @serve_more(edit search) { return }
-    }
-  }
-
-  loop {
-    @settle(site, search)
-    if not @serve_more(edit search) { return }
-  }
-}
-
-// Improves all but the number served.
-fn Draft.settle(edit self, site: Site, take search: Search) {
-  @spare_turns(edit search)
-
-  // Where orders are missing every cut counts, and each step would have to rule them out again.
-  if site.mounted() > 0 and not search.orders(@terms).is_complete {
-    search.drop_dead_cuts(@plan.served())
-  }
-
+// Does what it can for any number of antennas. It settles ties by the antennas' order, so it can
+// miss the best plan.
+pub fn Draft.even_out(edit self, site: Site, search: Search) {
   @balance(site, search)
   @widen_room(site, search)
   @plan = with_least_swing(site, @plan)
-}
-
-fn Draft.serve_more(edit self, edit search: Search) -> Bool {
-  fuller = search.fuller_plan(Found { plan: @plan, cut: @cut }) else return false
-  self = Draft.of(search, fuller)
-  true
 }
 
 // Lowers the loads one customer at a time, from the largest share of a capacity down.

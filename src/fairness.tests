@@ -12,10 +12,10 @@ fn large_site(seed: u32, antennas: Int) -> Site {
   if seed % 4 == 0 { with_kinds(site, 3) } else { site }
 }
 
-// Returns the orders that a search ends up trying whatever its terms.
+// Returns the orders that a medium mast's search ends up trying, whatever its terms.
 fn chains_tried(site: Site) -> List<List<Size>> {
-  var search = Search.new(site), draft = Draft.new(search)
-  draft.make_fairer(site, edit search)
+  var search = Search.new(site)
+  _ = search.fullest_in_any_order()
   search.orders(List.filled_by(site.antennas.size, i => Terms { max_load: i, min_room: 0 })).chains
 }
 

@@ -6,22 +6,19 @@ import ./sites { Antenna }
 // A sweep's time and memory grow with its stages. This many allow any eight antennas in any order.
 const max_stages = 256
 
-// With up to this many antennas, every order can be tried a few times. Each one doubles the time.
-pub const max_for_every_order = 12
-
 // Each handful costs a sweep. With more antennas than this, each still gets one.
 const max_handfuls = 200
 
 pub data Orders {
   chains: List<List<Size>>,
-  is_complete: Bool,  // Whether every order is as good as one of these.
+  has_every_order: Bool,  // Whether every order is as good as one of these.
 }
 
 // Returns every order, however many stages that takes.
 pub fn Orders.all(antennas: [Antenna], terms: [Terms], keeps_some: Bool) -> Orders {
   // Swapping two antennas that are alike changes nothing, so they only need trying in one order.
   chains = indexes(antennas).group_by(i => (kind_of(antennas[i], keeps_some), terms[i])).values()
-  Orders { chains, is_complete: true }
+  Orders { chains, has_every_order: true }
 }
 
 // Returns as many orders as a search can afford to try again and again.
@@ -37,7 +34,7 @@ pub fn Orders.of(antennas: [Antenna], terms: [Terms], keeps_some: Bool = false) 
     chains[0].append(shortest)
   }
 
-  Orders { chains, is_complete: false }
+  Orders { chains, has_every_order: false }
 }
 
 fn indexes(antennas: [Antenna]) -> List<Size> { List.filled_by(antennas.size, i => Size(i)) }

@@ -4,14 +4,14 @@ fn orders_for(ranges: [Int]) -> Orders {
 }
 
 test "antennas that are alike share a chain" {
-  expect orders_for([5, 7, 5]) == Orders { chains: [[0, 2], [1]], is_complete: true }
-  expect orders_for(List.filled(300, 5)).is_complete
+  expect orders_for([5, 7, 5]) == Orders { chains: [[0, 2], [1]], has_every_order: true }
+  expect orders_for(List.filled(300, 5)).has_every_order
 }
 
 test "up to eight different antennas are tried in every order, and no antenna is ever lost" {
   count = each(1..=40)
   orders = orders_for(List.filled_by(count, i => i + 1))
-  expect orders.is_complete == (count <= 8)
+  expect orders.has_every_order == (count <= 8)
   expect orders.chains.join([]).sorted() == List.filled_by(count, i => Size(i))
 }
 

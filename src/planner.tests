@@ -248,11 +248,11 @@ test "so is one that fills every antenna" {
 
 test "past eight antennas, no plan in the orders that are tried serves more" {
   site = even_site(u32(each(0..10)), each(9, 10), 40)
-  var search = Search.new(site), draft = Draft.new(search)
+  var search = Search.new(site)
   first_chains = search.orders(search.loosest_terms()).chains
-  expect draft.plan.served() == plain_best_in_order(site, first_chains).served
+  expect search.fullest_plan().plan.served() == plain_best_in_order(site, first_chains).served
 
-  draft.make_fairer(site, edit search)
+  _ = search.fullest_in_any_order()
   last_chains = search.orders(search.loosest_terms()).chains
   expect make_plan(site).plan.served() == plain_best_in_order(site, last_chains).served
 }

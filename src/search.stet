@@ -3,7 +3,7 @@
 part reordering
 
 import ./choices { Choices, Terms }
-import ./orders { Orders, handfuls, max_for_every_order }
+import ./orders { Orders, handfuls }
 import ./plans { Aim, Limits, Plan }
 import ./rings { Ring }
 import ./scores { Score, Scorer, max_antennas }
@@ -56,13 +56,6 @@ pub fn Search.fullest_plan(self) -> Found {
   @best_plan(terms, @orders(terms), 0, @ring.lap()) else panic("serving nobody is always possible")
 }
 
-// Says whether `served`, which the fullest plan serves, is plainly the most in any order. Where it
-// isn't, `fuller_plan` goes on to try more orders.
-pub fn Search.is_certainly_most(self, served: Int) -> Bool {
-  terms = @loosest_terms()
-  @orders(terms).is_complete or served == min(@ring.lap(), terms.sum(each => each.max_load))
-}
-
 // Returns a plan that meets stricter terms and still serves `most`, as the fullest plan does.
 pub fn Search.plan_serving(self, most: Int, terms: [Terms]) -> Found? {
   @best_plan(terms, @orders(terms), most, most)
@@ -88,7 +81,7 @@ fn Search.cuts(self, choices: [Choices], orders: Orders) -> Cuts {
   }
 
   // Moving a plan's cut changes which antenna is first, so if orders are missing, every cut counts.
-  if orders.is_complete { cuts_to_try(choices, @ring.lap()) } else { all_cuts(@ring.lap()) }
+  if orders.has_every_order { cuts_to_try(choices, @ring.lap()) } else { all_cuts(@ring.lap()) }
 }
 
 // Returns the cuts to try, and a sweeper that's ready for them.

@@ -185,7 +185,7 @@ test "a total that's called certain is the most in any order" (seed: u32, kinds:
   site = with_kinds(even_site(seed, 10, 20 + Int(seed % 21)), kinds)
   search = Search.new(site)
   served = search.fullest_plan().plan.served()
-  if search.is_certainly_most(served) { expect served == search.most_in_any_order() }
+  if not search.may_gain_by_reordering(served) { expect served == search.most_in_any_order() }
 }
 
 // Past twelve antennas no rule says how good those orders are, so this keeps them from getting
@@ -197,10 +197,15 @@ test "the orders that are tried lose few customers, and never without saying so"
   for seed in 0..sites {
     site = even_site(u32(seed), antennas, 60)
     var search = Search.new(site)
-    found = search.fullest_plan()
-    served = (search.fuller_plan(found) else found).plan.served()
+    served = if antennas <= 12 {
+      search.fullest_in_any_order().plan.served()
+    } else {
+      found = search.fullest_plan()
+      (search.fuller_by_handfuls(found) else found).plan.served()
+    }
+
     most = search.most_in_any_order()
-    expect served == most or (served < most and not search.is_certainly_most(served))
+    expect served == most or (served < most and search.may_gain_by_reordering(served))
     lost += most - served
   }
 
