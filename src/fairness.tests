@@ -2,15 +2,10 @@
 // no antenna can be helped unless one that's no better off is hurt, or another becomes as badly
 // off.
 import ./choices { Choices }
-import ./model { busy_site, even_site, with_kinds }
 import ./planner { make_plan }
 import ./rings { Ring }
+import ./samples { unmounted_site }
 import ./sweeps { Sweeper }
-
-fn large_site(seed: u32, antennas: Int) -> Site {
-  site = if seed % 3 == 0 { busy_site(seed, antennas, 30) } else { even_site(seed, antennas, 40) }
-  if seed % 4 == 0 { with_kinds(site, 3) } else { site }
-}
 
 // Returns the orders that a medium mast's search ends up trying, whatever its terms.
 fn chains_tried(site: Site) -> List<List<Size>> {
@@ -35,7 +30,7 @@ fn can_serve(site: Site, chains: [List<Size>], terms: [Terms], needed: Int) -> B
 }
 
 test "past eight antennas, no load can be passed to antennas that would still be less busy" {
-  site = large_site(u32(each(0..24)), each(9, 11))
+  site = unmounted_site(u32(each(0..24)), each(9, 11))
   plan = make_plan(site).plan
   chains = chains_tried(site)
   for helped, antenna in site.antennas {
@@ -52,7 +47,7 @@ test "past eight antennas, no load can be passed to antennas that would still be
 }
 
 test "past eight antennas, no room can be widened at the cost of those that would still have more" {
-  site = large_site(u32(each(0..24)), each(9, 11))
+  site = unmounted_site(u32(each(0..24)), each(9, 11))
   plan = make_plan(site).plan
   chains = chains_tried(site)
   for helped, aim in plan.aims {

@@ -1,12 +1,13 @@
 import random
 import ./geometry { Position }
-import ./model {
-  Duty, Merit, busy_site, even_site, every_plan, hamlet_site, least_swing, merit_of, mounted,
-  random_limits, random_site, total_swing, with_kinds,
-}
+import ./model { Duty, Merit, every_plan, least_swing, merit_of, total_swing }
 import ./plain { plain_best, plain_best_in_order }
 import ./plans { Aim }
 import ./rings { Ring }
+import ./samples {
+  busy_site, even_site, hamlet_site, mounted, mounted_site, mounted_site_or_hamlets, random_limits,
+  random_site, tight_site, with_kinds,
+}
 import ./site_file
 
 fn plan_for(text: Str) -> Plan { make_plan(site_file.parse(text)).plan }
@@ -117,16 +118,6 @@ test "nor on sites where the best cut is easily pruned" {
 test "nor in villages, with six to eight antennas" {
   site = busy_site(u32(each(0..12)), each(6..=8), 30)
   expect merit_for(site) == plain_best(site)
-}
-
-fn mounted_site(seed: u32, antennas: Int, customers: Int) -> Site {
-  site = match seed % 3 {
-    0 => busy_site(seed, antennas, customers)
-    1 => even_site(seed, antennas, customers)
-    else => with_kinds(even_site(seed, antennas, customers), 2)
-  }
-
-  mounted(site, seed)
 }
 
 test "nor with mounted antennas, within any limits" (seed: u32, antennas: UpToFive) {
@@ -332,23 +323,15 @@ test "where each hamlet needs its own antenna, few are left out, and the plan sa
   expect lost <= most_lost
 }
 
-fn large_mounted_site(seed: u32, antennas: Int) -> Site {
-  if seed % 5 == 0 {
-    mounted(hamlet_site(seed, antennas), seed)
-  } else {
-    mounted_site(seed, antennas, 16)
-  }
-}
-
 test "past eight mounted antennas, none is wasted within the limits" {
   seed = u32(each(0..25))
   limits = Limits { ..random_limits(seed), rounds_aims: each(false, true) }
-  expect not wastes_an_antenna(large_mounted_site(seed, each(9, 14)), limits)
+  expect not wastes_an_antenna(mounted_site_or_hamlets(seed, each(9, 14)), limits)
 }
 
 test "at any size, a plan that turns anything serves more than one with no turns" {
   seed = u32(each(0..25))
-  site = large_mounted_site(seed, each(4, 9, 14))
+  site = mounted_site_or_hamlets(seed, each(4, 9, 14))
   limits = random_limits(seed)
   ours = merit_for(site, limits)
   unturned = merit_for(site, Limits { ..limits, max_turns: 0 })
@@ -408,18 +391,6 @@ test "past twelve antennas, a plan that's certain serves the most within the lim
   expect certain_with_some_left_out >= 3
 }
 
-// Narrow beams of small capacity make the order matter most, and so do random bearings.
-fn tight_mast(seed: u32, antennas: Int) -> Site {
-  var rng = random.new(seed), site = even_site(seed, antennas, 20)
-  for edit antenna in site.antennas {
-    antenna.width = [20_00, 30_00, 45_00, 60_00][rng.below(4)]
-    antenna.capacity = rng.between(1, 3)
-    antenna.aimed = 10_00 * rng.below(36)
-  }
-
-  site
-}
-
 fn expect_best_counts(site: Site, limits: Limits) {
   (ours, best) = (merit_for(site, limits), plain_best(site, limits))
   expect (ours.served, ours.turns) == (best.served, best.turns)
@@ -429,14 +400,14 @@ fn expect_best_counts(site: Site, limits: Limits) {
 test "with up to twelve antennas, no plan serves more, or as many with fewer turns" {
   set_time_limit(120s)
   (antennas, seed) = (each(9..=12), u32(each(0..6)))
-  site = if seed < 3 { tight_mast(seed, antennas) } else { mounted_site(seed, antennas, 20) }
+  site = if seed < 3 { tight_site(seed, antennas) } else { mounted_site(seed, antennas, 20) }
   expect_best_counts(site, random_limits(seed))
 }
 
 test "nor on masts where moving a few antennas at a time misses the best order" {
   set_time_limit(120s)
   seed = u32(each(32, 49, 52, 60, 90, 101, 107))
-  expect_best_counts(tight_mast(seed, 12), random_limits(seed))
+  expect_best_counts(tight_site(seed, 12), random_limits(seed))
 }
 
 fn Plan.groups(self) -> Set<List<Bool>> {

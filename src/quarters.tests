@@ -1,6 +1,6 @@
-import ./model { mounted, random_limits, random_site }
 import ./planner { make_plan }
 import ./plans { passes_check, passes_limits_check }
+import ./samples { mounted, random_limits, random_site }
 
 test "four quarter turns bring a site back, so it has the same four views wherever north is" (
   seed: u32,

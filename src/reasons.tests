@@ -1,5 +1,6 @@
-import ./model { angle_of, clockwise_order, mounted, random_limits, random_site, room_for, squared }
+import ./model { angle_of, clockwise_order, room_for, squared }
 import ./planner { make_plan }
+import ./samples { mounted, random_limits, random_site }
 import ./site_file
 
 fn reasons(text: Str) -> List<Reason> {

@@ -1,5 +1,5 @@
-import ./model { even_site, mounted, random_limits, random_site }
 import ./planner { make_plan }
+import ./samples { even_site, mounted, random_limits, random_site }
 import ./site_file
 
 fn left_out_lines(text: Str) -> Text {

@@ -1,4 +1,4 @@
-import ./model { even_site }
+import ./samples { even_site }
 
 type Rank = Int where 1 <= it <= 4
 type Room = Int where 0 <= it <= 3

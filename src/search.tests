@@ -1,18 +1,10 @@
 // A bound that's wrong only loses the best plan on the rare site where it prunes the best cut, so
 // these tests try the bounds themselves, against every lap that they speak for.
 import random
-import ./model { Duty, Merit, busy_site, even_site, merit_of, mounted, with_kinds }
+import ./model { Duty, Merit, merit_of }
+import ./samples { even_site, many_cuts_site, mounted, with_kinds }
 
 type UpToSix = Int where 2 <= it <= 6
-
-fn sample_site(seed: u32, antennas: Int) -> Site {
-  customers = 60 + Int(seed % 41)
-  if seed % 4 == 3 {
-    busy_site(seed, antennas, customers)
-  } else {
-    even_site(seed, antennas, customers)
-  }
-}
 
 // Half the time, these are stricter than the rules, as they are while a plan is being improved.
 fn sample_terms(seed: u32, search: Search) -> List<Terms> {
@@ -42,7 +34,7 @@ fn Cuts.and_parts(self) -> List<Cuts> {
 }
 
 test "no lap serves more than the bound for its cuts" (seed: u32, antennas: UpToSix) {
-  site = sample_site(seed, antennas)
+  site = many_cuts_site(seed, antennas)
   search = Search.new(site)
   lap = search.ring.lap()
   if lap == 0 { return }
@@ -60,7 +52,7 @@ test "no lap serves more than the bound for its cuts" (seed: u32, antennas: UpTo
 }
 
 test "no lap scores below the bound for its cuts" (seed: u32, antennas: UpToSix) {
-  site = sample_site(seed, antennas)
+  site = many_cuts_site(seed, antennas)
   search = Search.new(site)
   lap = search.ring.lap()
   if lap == 0 { return }
@@ -76,7 +68,7 @@ test "no lap scores below the bound for its cuts" (seed: u32, antennas: UpToSix)
 }
 
 test "each search finds the best of its cuts, whichever those are" (seed: u32, antennas: UpToSix) {
-  site = sample_site(seed, antennas)
+  site = many_cuts_site(seed, antennas)
   search = Search.new(site)
   lap = search.ring.lap()
   if lap == 0 { return }
@@ -100,7 +92,7 @@ test "the bounds hold with turns too, and no cut that's dropped was needed" (
   seed: u32,
   antennas: UpToFive,
 ) {
-  site = mounted(sample_site(seed, antennas), seed)
+  site = mounted(many_cuts_site(seed, antennas), seed)
   search = Search.new(site, Limits { max_turns: Int(seed / 4) % antennas })
   lap = search.ring.lap()
   if lap == 0 { return }
@@ -143,7 +135,7 @@ fn merit(site: Site, plan: Plan) -> Merit {
 }
 
 test "no group spans all the cuts to try" (seed: u32, antennas: UpToSix) {
-  site = sample_site(seed, antennas)
+  site = many_cuts_site(seed, antennas)
   search = Search.new(site)
   lap = search.ring.lap()
   choices = search.choices(sample_terms(seed, search))

@@ -1,8 +1,9 @@
 import random
 import ./choices { Terms }
-import ./model { Duty, busy_site, even_site, merit_of, mounted }
+import ./model { Duty, merit_of }
 import ./plain { plain_best_from_north }
 import ./rings { Ring }
+import ./samples { busy_site, even_site, mounted, often_mounted_site }
 import ./site_file
 import ./sites { Site }
 
@@ -111,18 +112,13 @@ fn any_order_sweeper(site: Site, turns: Int) -> Sweeper {
   Sweeper.new(choices, List.filled_by(site.antennas.size, i => [Size(i)]), budget)
 }
 
-fn sample_site(seed: u32, antennas: Int) -> Site {
-  site = if seed % 3 == 0 { busy_site(seed, antennas, 60) } else { even_site(seed, antennas, 60) }
-  if seed % 4 == 0 { site } else { mounted(site, seed) }
-}
-
 fn random_row(edit rng: random.Rng, lap: Int) -> Row {
   first = rng.below(lap + 1)
   Row { first, served: List.filled_by(1 + rng.below(lap + 1), _ => rng.below(20)).sorted() }
 }
 
 test "a row is raised to the best of all the runs that end at each place" (seed: u32) {
-  site = sample_site(seed, 3)
+  site = often_mounted_site(seed, 3)
   lap = Ring.of(site).lap()
   any_order = any_order_sweeper(site, 1)
   var rng = random.new(seed), gains = List.filled(2 * lap + 1, 0)
@@ -149,7 +145,7 @@ test "the places that a sweep skips change neither its total nor its best score"
   seed: u32,
   antennas: UpToSix,
 ) {
-  site = sample_site(seed, antennas)
+  site = often_mounted_site(seed, antennas)
   ring = Ring.of(site)
   var rng = random.new(seed)
   any_order = any_order_sweeper(site, rng.below(antennas + 1))
@@ -175,7 +171,7 @@ test "whatever the prices, no forecast is too low, and a sweep serves as many" (
   seed: u32,
   antennas: UpToSix,
 ) {
-  site = sample_site(seed, antennas)
+  site = often_mounted_site(seed, antennas)
   lap = Ring.of(site).lap()
   var rng = random.new(seed)
   var priced = any_order_sweeper(site, rng.below(antennas + 1))
