@@ -1,4 +1,5 @@
 import random
+import ./counts { NineToTwenty, OneToEight, OneToFive, OneToTen, OneToThree, TwoToSix }
 import ./geometry { Position }
 import ./model { Duty, Merit, every_plan, least_swing, merit_of, total_swing }
 import ./plain { plain_best, plain_best_in_order }
@@ -27,9 +28,7 @@ fn duties_for(site: Site, limits: Limits) -> List<Duty> {
   duties
 }
 
-type AntennaCount = Int where 1 <= it <= 3
-
-test "no choice of consecutive groups is better" (seed: u32, antennas: AntennaCount) {
+test "no choice of consecutive groups is better" (seed: u32, antennas: OneToThree) {
   expect_best(random_site(seed, antennas, 6))
 }
 
@@ -37,11 +36,11 @@ test "nor is any with four antennas" { expect_best(random_site(u32(each(0..60)),
 
 test "nor is any with up to eight" { expect_best(random_site(u32(each(0..6)), each(5..=8), 4)) }
 
-test "nor is any within the limits" (seed: u32, antennas: AntennaCount) {
+test "nor is any within the limits" (seed: u32, antennas: OneToThree) {
   expect_best(random_site(seed, antennas, 6), random_limits(seed))
 }
 
-test "nor on a mast that's already up" (seed: u32, antennas: AntennaCount) {
+test "nor on a mast that's already up" (seed: u32, antennas: OneToThree) {
   expect_best(mounted(random_site(seed, antennas, 6), seed), random_limits(seed))
 }
 
@@ -65,11 +64,9 @@ fn merit_for(site: Site, limits: Limits = Limits {}) -> Merit {
   merit_of(site, duties_for(site, limits))
 }
 
-type UpToEight = Int where 1 <= it <= 8
-
 test "reordering the antennas changes neither the number served, the shares nor the rooms" (
   seed: u32,
-  antennas: UpToEight,
+  antennas: OneToEight,
 ) {
   site = busy_site(seed, antennas, 50)
   var rng = random.new(seed), reordered = copy site
@@ -77,16 +74,12 @@ test "reordering the antennas changes neither the number served, the shares nor 
   expect merit_for(reordered) == merit_for(site)
 }
 
-type UpToFive = Int where 1 <= it <= 5
-
-test "a plain search finds nothing better on a larger site" (seed: u32, antennas: UpToFive) {
+test "a plain search finds nothing better on a larger site" (seed: u32, antennas: OneToFive) {
   site = busy_site(seed, antennas, 60 / (antennas + 1))
   expect merit_for(site) == plain_best(site)
 }
 
-type UpToSix = Int where 2 <= it <= 6
-
-test "nor does it among evenly spread customers" (seed: u32, antennas: UpToSix) {
+test "nor does it among evenly spread customers" (seed: u32, antennas: TwoToSix) {
   site = even_site(seed, antennas, 60 + Int(seed % 61))
   expect merit_for(site) == plain_best(site)
 }
@@ -120,7 +113,7 @@ test "nor in villages, with six to eight antennas" {
   expect merit_for(site) == plain_best(site)
 }
 
-test "nor with mounted antennas, within any limits" (seed: u32, antennas: UpToFive) {
+test "nor with mounted antennas, within any limits" (seed: u32, antennas: OneToFive) {
   site = mounted_site(seed, antennas, 40)
   expect merit_for(site, random_limits(seed)) == plain_best(site, random_limits(seed))
 }
@@ -133,7 +126,7 @@ test "nor with up to 150 customers, or up to eight mounted antennas" {
   expect merit_for(site, random_limits(seed)) == plain_best(site, random_limits(seed))
 }
 
-test "reordering mounted antennas changes nothing either" (seed: u32, antennas: UpToEight) {
+test "reordering mounted antennas changes nothing either" (seed: u32, antennas: OneToEight) {
   site = mounted_site(seed, antennas, 30)
   var rng = random.new(seed), reordered = copy site
   rng.shuffle(edit reordered.antennas)
@@ -142,7 +135,7 @@ test "reordering mounted antennas changes nothing either" (seed: u32, antennas: 
 
 test "once a plan is carried out, the next serves as many and turns none" (
   seed: u32,
-  antennas: UpToEight,
+  antennas: OneToEight,
 ) {
   site = mounted_site(seed, antennas, 30)
   for rounds_aims in [false, true] {
@@ -161,7 +154,7 @@ test "once a plan is carried out, the next serves as many and turns none" (
 // A quarter turn keeps positions whole, and moves due north to another part of the site.
 test "turning the whole site changes neither the number served, the shares nor the rooms" (
   seed: u32,
-  antennas: UpToEight,
+  antennas: OneToEight,
 ) {
   site = busy_site(seed, antennas, 50)
   var turned = copy site
@@ -271,9 +264,7 @@ test "nine antennas serve nine customers who each need their own" {
   expect plan_for(lines.join("")).served_by == [0, 1, 2, 3, 4, 5, 6, 7, 8]
 }
 
-type PastEight = Int where 9 <= it <= 20
-
-test "no antenna is switched off while it could serve someone" (seed: u32, antennas: PastEight) {
+test "no antenna is switched off while it could serve someone" (seed: u32, antennas: NineToTwenty) {
   site = match seed % 4 {
     0 => hamlet_site(seed, antennas)
     1 => random_site(seed, antennas, 30)
@@ -414,11 +405,9 @@ fn Plan.groups(self) -> Set<List<Bool>> {
   Set.of(List.filled_by(@aims.size, i => @served_by.map(server => server == i)))
 }
 
-type UpToTen = Int where 1 <= it <= 10
-
 test "whole aims serve the same groups, turn no more, and leave a kept antenna alone" (
   seed: u32,
-  antennas: UpToTen,
+  antennas: OneToTen,
 ) {
   (site, limits) = (mounted_site(seed, antennas, 14), random_limits(seed))
   exact = make_plan(site, limits).plan

@@ -1,3 +1,4 @@
+import ./counts { OneToFour }
 import ./model { angle_of, clockwise_order, room_for, squared }
 import ./planner { make_plan }
 import ./samples { mounted, random_limits, random_site }
@@ -35,9 +36,7 @@ test "a customer who is a hair from a forbidden direction isn't blamed on a narr
   ]
 }
 
-type AntennaCount = Int where 1 <= it <= 4
-
-test "every reason is true" (seed: u32, antennas: AntennaCount) {
+test "every reason is true" (seed: u32, antennas: OneToFour) {
   expect_true_reasons(random_site(seed, antennas, 14))
 }
 
@@ -50,12 +49,12 @@ test "it is there with mounted antennas too" {
   expect_true_reasons(mounted(random_site(seed, 10, 30), seed), random_limits(seed))
 }
 
-test "every reason is true within any limits" (seed: u32, antennas: AntennaCount) {
+test "every reason is true within any limits" (seed: u32, antennas: OneToFour) {
   expect_true_reasons(random_site(seed, antennas, 14), random_limits(seed))
   expect_true_reasons(mounted(random_site(seed, antennas, 14), seed), random_limits(seed))
 }
 
-test "every reason is true of whole aims" (seed: u32, antennas: AntennaCount) {
+test "every reason is true of whole aims" (seed: u32, antennas: OneToFour) {
   limits = Limits { ..random_limits(seed), rounds_aims: true }
   expect_true_reasons(random_site(seed, antennas, 14), limits)
   expect_true_reasons(mounted(random_site(seed, antennas, 14), seed), limits)

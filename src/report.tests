@@ -1,3 +1,4 @@
+import ./counts { OneToFour }
 import ./planner { make_plan }
 import ./samples { even_site, mounted, random_limits, random_site }
 import ./site_file
@@ -75,11 +76,9 @@ test "says if one that's off is mounted too near a forbidden direction" {
   ]
 }
 
-type UpToFour = Int where 1 <= it <= 4
-
 test "with --whole every new aim is whole or marked, never both, and no other line is marked" (
   seed: u32,
-  antennas: UpToFour,
+  antennas: OneToFour,
 ) {
   bare = if seed % 2 == 0 { random_site(seed, antennas, 12) } else { even_site(seed, antennas, 60) }
   site = mounted(bare, seed)

@@ -1,10 +1,9 @@
 // A bound that's wrong only loses the best plan on the rare site where it prunes the best cut, so
 // these tests try the bounds themselves, against every lap that they speak for.
 import random
+import ./counts { NineToTwelve, OneToTen, TwoToFive, TwoToSix }
 import ./model { Duty, Merit, merit_of }
 import ./samples { even_site, many_cuts_site, mounted, with_kinds }
-
-type UpToSix = Int where 2 <= it <= 6
 
 // Half the time, these are stricter than the rules, as they are while a plan is being improved.
 fn sample_terms(seed: u32, search: Search) -> List<Terms> {
@@ -33,7 +32,7 @@ fn Cuts.and_parts(self) -> List<Cuts> {
   [self] + @halves().flat_map(half => half.and_parts())
 }
 
-test "no lap serves more than the bound for its cuts" (seed: u32, antennas: UpToSix) {
+test "no lap serves more than the bound for its cuts" (seed: u32, antennas: TwoToSix) {
   site = many_cuts_site(seed, antennas)
   search = Search.new(site)
   lap = search.ring.lap()
@@ -51,7 +50,7 @@ test "no lap serves more than the bound for its cuts" (seed: u32, antennas: UpTo
   }
 }
 
-test "no lap scores below the bound for its cuts" (seed: u32, antennas: UpToSix) {
+test "no lap scores below the bound for its cuts" (seed: u32, antennas: TwoToSix) {
   site = many_cuts_site(seed, antennas)
   search = Search.new(site)
   lap = search.ring.lap()
@@ -67,7 +66,7 @@ test "no lap scores below the bound for its cuts" (seed: u32, antennas: UpToSix)
   }
 }
 
-test "each search finds the best of its cuts, whichever those are" (seed: u32, antennas: UpToSix) {
+test "each search finds the best of its cuts, whichever those are" (seed: u32, antennas: TwoToSix) {
   site = many_cuts_site(seed, antennas)
   search = Search.new(site)
   lap = search.ring.lap()
@@ -86,11 +85,9 @@ test "each search finds the best of its cuts, whichever those are" (seed: u32, a
   }
 }
 
-type UpToFive = Int where 2 <= it <= 5
-
 test "the bounds hold with turns too, and no cut that's dropped was needed" (
   seed: u32,
-  antennas: UpToFive,
+  antennas: TwoToFive,
 ) {
   site = mounted(many_cuts_site(seed, antennas), seed)
   search = Search.new(site, Limits { max_turns: Int(seed / 4) % antennas })
@@ -134,7 +131,7 @@ fn merit(site: Site, plan: Plan) -> Merit {
   }))
 }
 
-test "no group spans all the cuts to try" (seed: u32, antennas: UpToSix) {
+test "no group spans all the cuts to try" (seed: u32, antennas: TwoToSix) {
   site = many_cuts_site(seed, antennas)
   search = Search.new(site)
   lap = search.ring.lap()
@@ -148,11 +145,9 @@ test "no group spans all the cuts to try" (seed: u32, antennas: UpToSix) {
   }
 }
 
-type PastEight = Int where 9 <= it <= 12
-
 test "where orders are missing, the fullest plan is the best from any cut" (
   seed: u32,
-  antennas: PastEight,
+  antennas: NineToTwelve,
 ) {
   site = even_site(seed, antennas, 30 + Int(seed % 31))
   search = Search.new(site)
@@ -171,9 +166,7 @@ fn Search.most_in_any_order(self) -> Int {
   sweeper.sweep(cut, cut + lap, 0)?.served() else panic("nobody is needed")
 }
 
-type Kinds = Int where 1 <= it <= 10
-
-test "a total that's called certain is the most in any order" (seed: u32, kinds: Kinds) {
+test "a total that's called certain is the most in any order" (seed: u32, kinds: OneToTen) {
   site = with_kinds(even_site(seed, 10, 20 + Int(seed % 21)), kinds)
   search = Search.new(site)
   served = search.fullest_plan().plan.served()

@@ -1,5 +1,6 @@
 import random
 import ./choices { Terms }
+import ./counts { OneToSix, TwoToFour }
 import ./model { Duty, merit_of }
 import ./plain { plain_best_from_north }
 import ./rings { Ring }
@@ -74,12 +75,10 @@ test "the best ending can pass over customers, and leave an antenna off" {
   ) == [Run { antenna: 0, start: 1, end: 3 }]
 }
 
-type UpToFour = Int where 2 <= it <= 4
-
 // A whole search narrows the terms first, so it seldom leaves this many ends to choose among.
 test "the best ending matches a plain search where groups are long" (
   seed: u32,
-  antennas: UpToFour,
+  antennas: TwoToFour,
 ) {
   site = if seed % 2 == 0 { even_site(seed, antennas, 400) } else { busy_site(seed, antennas, 300) }
   ring = Ring.of(site)
@@ -138,12 +137,10 @@ test "a row is raised to the best of all the runs that end at each place" (seed:
   }
 }
 
-type UpToSix = Int where 1 <= it <= 6
-
 // A sweep that needs nobody and keeps its ties has every place in every row.
 test "the places that a sweep skips change neither its total nor its best score" (
   seed: u32,
-  antennas: UpToSix,
+  antennas: OneToSix,
 ) {
   site = often_mounted_site(seed, antennas)
   ring = Ring.of(site)
@@ -169,7 +166,7 @@ test "the places that a sweep skips change neither its total nor its best score"
 
 test "whatever the prices, no forecast is too low, and a sweep serves as many" (
   seed: u32,
-  antennas: UpToSix,
+  antennas: OneToSix,
 ) {
   site = often_mounted_site(seed, antennas)
   lap = Ring.of(site).lap()

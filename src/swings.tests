@@ -1,4 +1,5 @@
 import random
+import ./counts { OneToSeven }
 import ./model { least_swing, total_swing }
 import ./plans { Aim }
 import ./sites { Antenna }
@@ -40,9 +41,7 @@ test "a tie can be left as it is, while another kind's aims are shared out again
   expect with_least_swing(mixed, plan, keeps_ties: true).served_by == [0, 1, 3, 2]
 }
 
-type UpToSeven = Int where 1 <= it <= 7
-
-test "no other way to share out the aims swings less" (seed: u32, antennas: UpToSeven) {
+test "no other way to share out the aims swings less" (seed: u32, antennas: OneToSeven) {
   var rng = random.new(seed)
   step = [1, 30_00][rng.below(2)]
   swings: List<(Tick?, Tick?)> = List.filled_by(antennas, _ => {
