@@ -1,6 +1,7 @@
 import random
 import ./counts { NineToTwenty, OneToEight, OneToFive, OneToTen, OneToThree, TwoToSix }
 import ./geometry { Position }
+import ./merits { duties_in, merit_in }
 import ./model { Duty, Merit, every_plan, least_swing, merit_of, total_swing }
 import ./plain { plain_best, plain_best_in_order }
 import ./plans { Aim }
@@ -13,19 +14,10 @@ import ./site_file
 
 fn plan_for(text: Str) -> Plan { make_plan(site_file.parse(text)).plan }
 
-fn Plan.duties(self) -> List<Duty> {
-  List.filled_by(@aims.size, i => Duty { load: @load(i), room: @aims[i]?.room else 0 })
-}
+fn Plan.loads(self) -> List<Int> { List.filled_by(@aims.size, i => @load(i)) }
 
-fn duties_for(site: Site, limits: Limits) -> List<Duty> {
-  plan = make_plan(site, limits).plan
-  var duties = plan.duties()
-  for index, antenna in site.antennas {
-    today = antenna.aimed else continue
-    duties[index].is_turned = plan.aims[index] is some(aim) and aim.bearing != today
-  }
-
-  duties
+fn merit_for(site: Site, limits: Limits = Limits {}) -> Merit {
+  merit_in(site, make_plan(site, limits).plan)
 }
 
 test "no choice of consecutive groups is better" (seed: u32, antennas: OneToThree) {
@@ -50,7 +42,7 @@ test "nor on one with up to eight antennas" {
 }
 
 fn expect_best(site: Site, limits: Limits = Limits {}) {
-  ours = duties_for(site, limits)
+  ours = duties_in(site, make_plan(site, limits).plan)
   plans = every_plan(site, limits)
   expect plans.has(ours)
   merit = merit_of(site, ours)
@@ -58,10 +50,6 @@ fn expect_best(site: Site, limits: Limits = Limits {}) {
 
   // This holds the plain search to the model too, since larger sites rely on it.
   expect plain_best(site, limits) == merit
-}
-
-fn merit_for(site: Site, limits: Limits = Limits {}) -> Merit {
-  merit_of(site, duties_for(site, limits))
 }
 
 test "reordering the antennas changes neither the number served, the shares nor the rooms" (
@@ -167,18 +155,17 @@ test "turning the whole site changes neither the number served, the shares nor t
 }
 
 test "of two ways to pair customers, the one with more room is chosen" {
-  plan = plan_for(
+  site = site_file.parse(
     "antenna a width 180 range 9 capacity 2\nantenna b width 180 range 9 capacity 2\n"
       + "customer n 0 1\ncustomer se 1 -1\ncustomer s 0 -1\ncustomer nw -1 1"
   )
-  expect plan.duties() == [Duty { load: 2, room: 67_50 }, Duty { load: 2, room: 67_50 }]
+  expect duties_in(site, make_plan(site).plan)
+    == [Duty { load: 2, room: 67_50 }, Duty { load: 2, room: 67_50 }]
 }
 
 fn village(name: Str, north: Int, size: Int) -> Text {
   List.filled_by(size, i => "customer {name}{i} {i} {north}\n").join("")
 }
-
-fn Plan.loads(self) -> List<Int> { @duties().map(duty => duty.load) }
 
 test "loads are in proportion to capacities" {
   antennas = "antenna a width 90 range 999 capacity 20\nantenna b width 90 range 999 capacity 40\n"

@@ -2,7 +2,7 @@
 // these tests try the bounds themselves, against every lap that they speak for.
 import random
 import ./counts { NineToTwelve, OneToTen, TwoToFive, TwoToSix }
-import ./model { Duty, Merit, merit_of }
+import ./merits { merit_in }
 import ./samples { even_site, many_cuts_site, mounted, with_kinds }
 
 // Half the time, these are stricter than the rules, as they are while a plan is being improved.
@@ -19,28 +19,52 @@ fn sample_terms(seed: u32, search: Search) -> List<Terms> {
   terms
 }
 
-fn every_lap(sweeper: Sweeper, lap: Int) -> List<Sweep> {
-  List.filled_by(
-    lap,
-    cut => sweeper.sweep(cut, cut + lap, 0, keeps_ties: true) else panic("nobody is needed"),
-  )
+// A sweeper on drawn terms. For every cut, it has the number that a lap serves and its best score.
+data Trial { site: Site, ring: Ring, sweeper: Sweeper, served: List<Int>, scores: List<Score> }
+
+// Returns none if there's nobody to serve.
+fn trial_of(site: Site, seed: u32, limits: Limits = Limits {}) -> Trial? {
+  search = Search.new(site, limits)
+  lap = search.ring.lap()
+  if lap == 0 { return none }
+  sweeper = search.sweeper(sample_terms(seed, search))
+  scorer = Scorer.new(site.antennas, search.ring)
+  var served = List<Int>(), scores = List<Score>()
+  for cut in 0..lap {
+    sweep = sweeper.sweep(cut, cut + lap, 0, keeps_ties: true) else panic("nobody is needed")
+    served.push(sweep.served())
+    scores.push(sweeper.best_ending(sweep, scorer).score)
+  }
+
+  Trial { site, ring: search.ring, sweeper, served, scores }
 }
 
-// Returns the ranges that halving these cuts again and again leads to.
+fn trial_with_turns(seed: u32, antennas: Int) -> Trial? {
+  site = mounted(many_cuts_site(seed, antennas), seed)
+  trial_of(site, seed, Limits { max_turns: Int(seed / 4) % antennas })
+}
+
+fn Trial.scorer(self) -> Scorer { Scorer.new(@site.antennas, @ring) }
+
+// Returns each range that halving all the cuts again and again leads to, with the most that a lap
+// from it serves, and the best score among the laps that do.
+fn Trial.ranges(self) -> List<(Cuts, Int, Score)> {
+  laps = List.filled_by(@ring.lap(), cut => (-@served[cut], @scores[cut]))
+  all_cuts(@ring.lap()).and_parts().map(cuts => {
+    (loss, best) = laps[cuts.first..=cuts.last].min() else panic("a range has a cut")
+    (cuts, -loss, best)
+  })
+}
+
 fn Cuts.and_parts(self) -> List<Cuts> {
   if @spread() == 0 { return [self] }
   [self] + @halves().flat_map(half => half.and_parts())
 }
 
 test "no lap serves more than the bound for its cuts" (seed: u32, antennas: TwoToSix) {
-  site = many_cuts_site(seed, antennas)
-  search = Search.new(site)
-  lap = search.ring.lap()
-  if lap == 0 { return }
-  sweeper = search.sweeper(sample_terms(seed, search))
-  served = every_lap(sweeper, lap).map(sweep => sweep.served())
-  for cuts in all_cuts(lap).and_parts() {
-    most = served[cuts.first..=cuts.last].max() else panic("a range has a cut")
+  trial = trial_of(many_cuts_site(seed, antennas), seed) else return
+  (sweeper, lap) = (trial.sweeper, trial.ring.lap())
+  for (cuts, most, _) in trial.ranges() {
     for needed in [most, most - 1] {
       expect served_bound(sweeper, lap, cuts, needed) is some(bound)
         and if cuts.spread() == 0 { bound == most } else { bound >= most }
@@ -51,37 +75,23 @@ test "no lap serves more than the bound for its cuts" (seed: u32, antennas: TwoT
 }
 
 test "no lap scores below the bound for its cuts" (seed: u32, antennas: TwoToSix) {
-  site = many_cuts_site(seed, antennas)
-  search = Search.new(site)
-  lap = search.ring.lap()
-  if lap == 0 { return }
-  sweeper = search.sweeper(sample_terms(seed, search))
-  scorer = Scorer.new(site.antennas, search.ring)
-  laps = every_lap(sweeper, lap)
-    .map(sweep => (-sweep.served(), sweeper.best_ending(sweep, scorer).score))
-  for cuts in all_cuts(lap).and_parts() {
-    (loss, best) = laps[cuts.first..=cuts.last].min() else panic("a range has a cut")
-    expect score_bound(sweeper, scorer, lap, cuts, -loss) is some(bound)
+  trial = trial_of(many_cuts_site(seed, antennas), seed) else return
+  (sweeper, scorer, lap) = (trial.sweeper, trial.scorer(), trial.ring.lap())
+  for (cuts, most, best) in trial.ranges() {
+    expect score_bound(sweeper, scorer, lap, cuts, most) is some(bound)
       and if cuts.spread() == 0 { bound == best } else { bound <= best }
   }
 }
 
 test "each search finds the best of its cuts, whichever those are" (seed: u32, antennas: TwoToSix) {
-  site = many_cuts_site(seed, antennas)
-  search = Search.new(site)
-  lap = search.ring.lap()
-  if lap == 0 { return }
-  sweeper = search.sweeper(sample_terms(seed, search))
-  scorer = Scorer.new(site.antennas, search.ring)
-  laps = every_lap(sweeper, lap)
-    .map(sweep => (-sweep.served(), sweeper.best_ending(sweep, scorer).score))
-  for cuts in all_cuts(lap).and_parts() {
-    best = laps[cuts.first..=cuts.last].min() else panic("a range has a cut")
-    most = -best.0
-    expect best_cut(sweeper, lap, cuts, 0, lap) is some(cut) and laps[cut].0 == best.0
-    expect best_cut(sweeper, lap, cuts, most, most) is some(cut) and laps[cut].0 == best.0
+  trial = trial_of(many_cuts_site(seed, antennas), seed) else return
+  (sweeper, scorer, lap) = (trial.sweeper, trial.scorer(), trial.ring.lap())
+  for (cuts, most, best) in trial.ranges() {
+    expect best_cut(sweeper, lap, cuts, 0, lap) is some(cut) and trial.served[cut] == most
+    expect best_cut(sweeper, lap, cuts, most, most) is some(cut) and trial.served[cut] == most
     expect best_cut(sweeper, lap, cuts, most + 1, most + 1) is none
-    expect laps[fairest_cut(sweeper, scorer, lap, cuts, most)] == best
+    fairest = fairest_cut(sweeper, scorer, lap, cuts, most)
+    expect trial.served[fairest] == most and trial.scores[fairest] == best
   }
 }
 
@@ -89,27 +99,20 @@ test "the bounds hold with turns too, and no cut that's dropped was needed" (
   seed: u32,
   antennas: TwoToFive,
 ) {
-  site = mounted(many_cuts_site(seed, antennas), seed)
-  search = Search.new(site, Limits { max_turns: Int(seed / 4) % antennas })
-  lap = search.ring.lap()
-  if lap == 0 { return }
-  sweeper = search.sweeper(sample_terms(seed, search))
-  scorer = Scorer.new(site.antennas, search.ring)
-  laps = every_lap(sweeper, lap)
-    .map(sweep => (-sweep.served(), sweeper.best_ending(sweep, scorer).score))
-  for cuts in all_cuts(lap).and_parts() {
-    best = laps[cuts.first..=cuts.last].min() else panic("a range has a cut")
-    most = -best.0
+  trial = trial_with_turns(seed, antennas) else return
+  (sweeper, scorer, lap) = (trial.sweeper, trial.scorer(), trial.ring.lap())
+  for (cuts, most, best) in trial.ranges() {
     expect served_bound(sweeper, lap, cuts, most) is some(bound) and bound >= most
-    expect score_bound(sweeper, scorer, lap, cuts, most) is some(bound) and bound <= best.1
+    expect score_bound(sweeper, scorer, lap, cuts, most) is some(bound) and bound <= best
 
     live = live_cuts(sweeper, lap, cuts, most)
     for cut in cuts.first..=cuts.last {
-      if laps[cut].0 == best.0 { expect live.any(each => each.first <= cut <= each.last) }
+      if trial.served[cut] == most { expect live.any(each => each.first <= cut <= each.last) }
     }
 
-    expect best_cut(sweeper, lap, cuts, most, most, live) is some(cut) and laps[cut].0 == best.0
-    expect laps[fairest_cut(sweeper, scorer, lap, cuts, most, live)] == best
+    expect best_cut(sweeper, lap, cuts, most, most, live) is some(cut) and trial.served[cut] == most
+    fairest = fairest_cut(sweeper, scorer, lap, cuts, most, live)
+    expect trial.served[fairest] == most and trial.scores[fairest] == best
   }
 }
 
@@ -121,14 +124,8 @@ test "dropping dead cuts doesn't change the best score on a long ring" {
   most = search.fullest_plan().plan.served()
   before = search.fairest_plan(most, search.loosest_terms())
   search.drop_dead_cuts(most)
-  expect merit(site, search.fairest_plan(most, search.loosest_terms())) == merit(site, before)
-}
-
-fn merit(site: Site, plan: Plan) -> Merit {
-  merit_of(site, List.filled_by(plan.aims.size, i => Duty {
-    load: plan.load(i),
-    room: plan.aims[i]?.room else 0,
-  }))
+  after = search.fairest_plan(most, search.loosest_terms())
+  expect merit_in(site, after) == merit_in(site, before)
 }
 
 test "no group spans all the cuts to try" (seed: u32, antennas: TwoToSix) {
