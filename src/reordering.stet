@@ -73,7 +73,7 @@ fn Search.reordered(self, found: Found) -> Found {
     for antenna in moved { chains.push([antenna]) }
     sweeper.set_chains(chains)
     sweep = sweeper.sweep(best.cut, best.cut + @ring.lap(), best.plan.served() + 1) else continue
-    best.plan = @plan_of(sweeper.runs(sweep))
+    best.plan = plan_of(@site, @ring, sweeper.runs(sweep))
   }
 
   best

@@ -1,9 +1,8 @@
-// A bound that's wrong only loses the best plan on the rare site where it prunes the best cut, so
-// these tests try the bounds themselves, against every lap that they speak for.
 import random
-import ./counts { NineToTwelve, OneToTen, TwoToFive, TwoToSix }
+import ./counts { NineToTwelve, OneToTen, TwoToSix }
 import ./merits { merit_in }
 import ./samples { even_site, many_cuts_site, mounted, with_kinds }
+import ./scores { Score }
 
 // Half the time, these are stricter than the rules, as they are while a plan is being improved.
 fn sample_terms(seed: u32, search: Search) -> List<Terms> {
@@ -19,11 +18,13 @@ fn sample_terms(seed: u32, search: Search) -> List<Terms> {
   terms
 }
 
-// A sweeper on drawn terms. For every cut, it has the number that a lap serves and its best score.
-data Trial { site: Site, ring: Ring, sweeper: Sweeper, served: List<Int>, scores: List<Score> }
+// A bound that's wrong only loses the best plan on the rare site where it prunes the best cut, so
+// the bounds themselves are tested, against every lap that they speak for. A trial is a sweeper on
+// drawn terms. For every cut, it has the number that a lap serves and its best score.
+pub data Trial { site: Site, ring: Ring, sweeper: Sweeper, served: List<Int>, scores: List<Score> }
 
 // Returns none if there's nobody to serve.
-fn trial_of(site: Site, seed: u32, limits: Limits = Limits {}) -> Trial? {
+pub fn trial_of(site: Site, seed: u32, limits: Limits = Limits {}) -> Trial? {
   search = Search.new(site, limits)
   lap = search.ring.lap()
   if lap == 0 { return none }
@@ -39,16 +40,16 @@ fn trial_of(site: Site, seed: u32, limits: Limits = Limits {}) -> Trial? {
   Trial { site, ring: search.ring, sweeper, served, scores }
 }
 
-fn trial_with_turns(seed: u32, antennas: Int) -> Trial? {
+pub fn trial_with_turns(seed: u32, antennas: Int) -> Trial? {
   site = mounted(many_cuts_site(seed, antennas), seed)
   trial_of(site, seed, Limits { max_turns: Int(seed / 4) % antennas })
 }
 
-fn Trial.scorer(self) -> Scorer { Scorer.new(@site.antennas, @ring) }
+pub fn Trial.scorer(self) -> Scorer { Scorer.new(@site.antennas, @ring) }
 
 // Returns each range that halving all the cuts again and again leads to, with the most that a lap
 // from it serves, and the best score among the laps that do.
-fn Trial.ranges(self) -> List<(Cuts, Int, Score)> {
+pub fn Trial.ranges(self) -> List<(Cuts, Int, Score)> {
   laps = List.filled_by(@ring.lap(), cut => (-@served[cut], @scores[cut]))
   all_cuts(@ring.lap()).and_parts().map(cuts => {
     (loss, best) = laps[cuts.first..=cuts.last].min() else panic("a range has a cut")
@@ -59,61 +60,6 @@ fn Trial.ranges(self) -> List<(Cuts, Int, Score)> {
 fn Cuts.and_parts(self) -> List<Cuts> {
   if @spread() == 0 { return [self] }
   [self] + @halves().flat_map(half => half.and_parts())
-}
-
-test "no lap serves more than the bound for its cuts" (seed: u32, antennas: TwoToSix) {
-  trial = trial_of(many_cuts_site(seed, antennas), seed) else return
-  (sweeper, lap) = (trial.sweeper, trial.ring.lap())
-  for (cuts, most, _) in trial.ranges() {
-    for needed in [most, most - 1] {
-      expect served_bound(sweeper, lap, cuts, needed) is some(bound)
-        and if cuts.spread() == 0 { bound == most } else { bound >= most }
-    }
-
-    if cuts.spread() == 0 { expect served_bound(sweeper, lap, cuts, most + 1) is none }
-  }
-}
-
-test "no lap scores below the bound for its cuts" (seed: u32, antennas: TwoToSix) {
-  trial = trial_of(many_cuts_site(seed, antennas), seed) else return
-  (sweeper, scorer, lap) = (trial.sweeper, trial.scorer(), trial.ring.lap())
-  for (cuts, most, best) in trial.ranges() {
-    expect score_bound(sweeper, scorer, lap, cuts, most) is some(bound)
-      and if cuts.spread() == 0 { bound == best } else { bound <= best }
-  }
-}
-
-test "each search finds the best of its cuts, whichever those are" (seed: u32, antennas: TwoToSix) {
-  trial = trial_of(many_cuts_site(seed, antennas), seed) else return
-  (sweeper, scorer, lap) = (trial.sweeper, trial.scorer(), trial.ring.lap())
-  for (cuts, most, best) in trial.ranges() {
-    expect best_cut(sweeper, lap, cuts, 0, lap) is some(cut) and trial.served[cut] == most
-    expect best_cut(sweeper, lap, cuts, most, most) is some(cut) and trial.served[cut] == most
-    expect best_cut(sweeper, lap, cuts, most + 1, most + 1) is none
-    fairest = fairest_cut(sweeper, scorer, lap, cuts, most)
-    expect trial.served[fairest] == most and trial.scores[fairest] == best
-  }
-}
-
-test "the bounds hold with turns too, and no cut that's dropped was needed" (
-  seed: u32,
-  antennas: TwoToFive,
-) {
-  trial = trial_with_turns(seed, antennas) else return
-  (sweeper, scorer, lap) = (trial.sweeper, trial.scorer(), trial.ring.lap())
-  for (cuts, most, best) in trial.ranges() {
-    expect served_bound(sweeper, lap, cuts, most) is some(bound) and bound >= most
-    expect score_bound(sweeper, scorer, lap, cuts, most) is some(bound) and bound <= best
-
-    live = live_cuts(sweeper, lap, cuts, most)
-    for cut in cuts.first..=cuts.last {
-      if trial.served[cut] == most { expect live.any(each => each.first <= cut <= each.last) }
-    }
-
-    expect best_cut(sweeper, lap, cuts, most, most, live) is some(cut) and trial.served[cut] == most
-    fairest = fairest_cut(sweeper, scorer, lap, cuts, most, live)
-    expect trial.served[fairest] == most and trial.scores[fairest] == best
-  }
 }
 
 // Only a ring this long leaves dead cuts inside the live ranges.
@@ -159,7 +105,7 @@ fn Search.most_in_any_order(self) -> Int {
   choices = @choices(@loosest_terms())
   lap = @ring.lap()
   sweeper = Sweeper.new(choices, List.filled_by(choices.size, i => [Size(i)]))
-  cut = best_cut(sweeper, lap, cuts_to_try(choices, lap), 0, lap) else panic("nobody is needed")
+  cut = fullest_cut(sweeper, lap, cuts_to_try(choices, lap), 0, lap) else panic("nobody is needed")
   sweeper.sweep(cut, cut + lap, 0)?.served() else panic("nobody is needed")
 }
 

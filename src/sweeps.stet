@@ -3,7 +3,7 @@
 part endings, prices
 
 import ./choices { Choices }
-import ./compass { Tick }
+import ./runs { Run }
 import ./scores { Score, Scorer }
 
 // The last antenna of a stage, going clockwise, and the stage that holds the others.
@@ -256,9 +256,6 @@ fn Row.fit(edit self, end: Int, keeps_ties: Bool, is_hopeful: fn(Int, Int) -> Bo
 
   self = Row { first, served: copy @served[first - @first..last + 1 - @first] }
 }
-
-// The antenna serves those in its range in `start..end`, who may be nobody.
-pub data Run { antenna: Size, start: Int, end: Int, kept_at: Tick? = none }
 
 // Traces a sweep's total back to the runs that make it up.
 pub fn Sweeper.runs(self, sweep: Sweep) -> List<Run> {
