@@ -15,10 +15,14 @@ pub fn Cuts.spread(self) -> Int { @last - @first }
 // Returns the smallest range that has all the live ones among these cuts, or none if there are
 // none.
 pub fn Cuts.trimmed(self, live: [Cuts]) -> Cuts? {
-  if live.is_empty() { return self }
   first = max(@first, (try live.first_where(each => each.last >= @first)).first)
   last = min(@last, (try live.last_where(each => each.first <= @last)).last)
   if first <= last { Cuts { first, last } } else { none }
+}
+
+// Returns the smallest range that has all of these, which are in order, or none if there are none.
+pub fn span_of(ranges: [Cuts]) -> Cuts? {
+  Cuts { first: (try ranges.first()).first, last: (try ranges.last()).last }
 }
 
 // Returns a stretch that contains the laps from all these cuts. None of them serves more.

@@ -1,5 +1,5 @@
 // Searches among a ring's cuts by the scores of their laps, once the number served is known.
-import ./cuts { Cuts }
+import ./cuts { Cuts, span_of }
 import ./scores { Score, Scorer, max_antennas }
 import ./sweeps { Sweeper }
 
@@ -10,16 +10,10 @@ fn may_be_fairer(a: Branch, b: Branch) -> Bool {
   (a.bound, a.cuts.spread(), a.cuts.first) < (b.bound, b.cuts.spread(), b.cuts.first)
 }
 
-// Searches by branch and bound for the best score, among the laps that serve `most`.
-pub fn fairest_cut(
-  sweeper: Sweeper,
-  scorer: Scorer,
-  lap: Int,
-  all: Cuts,
-  most: Int,
-  live: [Cuts] = [],
-) -> Int {
-  var branches = Heap<Branch>(), cuts = all
+// Searches the `live` cuts by branch and bound for the best score, among the laps that serve
+// `most`.
+pub fn fairest_cut(sweeper: Sweeper, scorer: Scorer, lap: Int, live: [Cuts], most: Int) -> Int {
+  var branches = Heap<Branch>(), cuts = span_of(live) else panic("some lap serves the most")
   while cuts.first < cuts.last {
     for half in cuts.halves() {
       part = half.trimmed(live) else continue

@@ -16,7 +16,7 @@ test "the fairest cut is the best of its range, whichever that is" (seed: u32, a
   trial = trial_of(many_cuts_site(seed, antennas), seed) else return
   (sweeper, scorer, lap) = (trial.sweeper, trial.scorer(), trial.ring.lap())
   for (cuts, most, best) in trial.ranges() {
-    cut = fairest_cut(sweeper, scorer, lap, cuts, most)
+    cut = fairest_cut(sweeper, scorer, lap, [cuts], most)
     expect trial.served[cut] == most and trial.scores[cut] == best
   }
 }
@@ -29,7 +29,7 @@ test "with turns, the bound on scores holds, and the fairest cut is among the li
   (sweeper, scorer, lap) = (trial.sweeper, trial.scorer(), trial.ring.lap())
   for (cuts, most, best) in trial.ranges() {
     expect score_bound(sweeper, scorer, lap, cuts, most) is some(bound) and bound <= best
-    cut = fairest_cut(sweeper, scorer, lap, cuts, most, live_cuts(sweeper, lap, cuts, most))
+    cut = fairest_cut(sweeper, scorer, lap, live_cuts(sweeper, lap, cuts, most), most)
     expect trial.served[cut] == most and trial.scores[cut] == best
   }
 }

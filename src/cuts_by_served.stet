@@ -1,5 +1,5 @@
 // Searches among a ring's cuts by the number that their laps serve.
-import ./cuts { Cuts }
+import ./cuts { Cuts, span_of }
 import ./sweeps { Sweeper }
 
 // No lap from one of these cuts serves more than `bound`. For a single cut, that's exact.
@@ -9,15 +9,10 @@ fn is_more_promising(a: Branch, b: Branch) -> Bool {
   (-a.bound, a.cuts.spread(), a.cuts.first) < (-b.bound, b.cuts.spread(), b.cuts.first)
 }
 
-// Searches by branch and bound for the lap that serves the most.
-pub fn fullest_cut(
-  sweeper: Sweeper,
-  lap: Int,
-  cuts: Cuts,
-  needed: Int,
-  ceiling: Int,
-  live: [Cuts] = [],
-) -> Int? {
+// Searches the `live` cuts by branch and bound for the lap that serves the most. Returns none if
+// that's fewer than `needed`. No lap serves more than `ceiling`.
+pub fn fullest_cut(sweeper: Sweeper, lap: Int, live: [Cuts], needed: Int, ceiling: Int) -> Int? {
+  cuts = try span_of(live)
   var branches = Heap<Branch>(), to_beat = needed - 1
 
   // The first cut goes by itself, since it's often as good as any, and then it prunes the others.

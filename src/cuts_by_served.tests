@@ -19,9 +19,9 @@ test "the fullest cut is the best of its range, whichever that is" (seed: u32, a
   trial = trial_of(many_cuts_site(seed, antennas), seed) else return
   (sweeper, lap) = (trial.sweeper, trial.ring.lap())
   for (cuts, most, _) in trial.ranges() {
-    expect fullest_cut(sweeper, lap, cuts, 0, lap) is some(cut) and trial.served[cut] == most
-    expect fullest_cut(sweeper, lap, cuts, most, most) is some(cut) and trial.served[cut] == most
-    expect fullest_cut(sweeper, lap, cuts, most + 1, most + 1) is none
+    expect fullest_cut(sweeper, lap, [cuts], 0, lap) is some(cut) and trial.served[cut] == most
+    expect fullest_cut(sweeper, lap, [cuts], most, most) is some(cut) and trial.served[cut] == most
+    expect fullest_cut(sweeper, lap, [cuts], most + 1, most + 1) is none
   }
 }
 
@@ -39,7 +39,11 @@ test "with turns, the bound on those served holds, and no cut that's dropped was
       if trial.served[cut] == most { expect live.any(each => each.first <= cut <= each.last) }
     }
 
-    expect fullest_cut(sweeper, lap, cuts, most, most, live) is some(cut)
-      and trial.served[cut] == most
+    expect fullest_cut(sweeper, lap, live, most, most) is some(cut) and trial.served[cut] == most
   }
+}
+
+test "with no live cuts, there's no fullest one" {
+  trial = trial_of(many_cuts_site(0, 2), 0) else panic("this site has customers to serve")
+  expect fullest_cut(trial.sweeper, trial.ring.lap(), [], 0, trial.ring.lap()) is none
 }

@@ -3,7 +3,7 @@
 part reordering
 
 import ./choices { Choices, Terms }
-import ./cuts { Cuts, all_cuts, cuts_to_try }
+import ./cuts { Cuts, all_cuts, cuts_to_try, span_of }
 import ./cuts_by_score { fairest_cut }
 import ./cuts_by_served { fullest_cut, live_cuts }
 import ./orders { Orders, handfuls }
@@ -18,9 +18,8 @@ pub type Search {
   site: read Site,
   ring: Ring,
   pub readonly limits: Limits,
-  starts: List<Int>,  // Sorting the antennas by these gives an order that's always tried.
-  // The only cuts that are worth trying, in order, or empty if that isn't known.
-  live: List<Cuts> = [],
+  starts: List<Int>,         // Sorting the antennas by these gives an order that's always tried.
+  live: List<Cuts>? = none,  // What `drop_dead_cuts` left, or none if it hasn't been called.
 }
 
 pub fn Search.new(site: Site, limits: Limits = Limits {}) -> Search {
@@ -76,26 +75,28 @@ pub fn Search.plan_from(self, cut: Int, most: Int, terms: [Terms]) -> Plan? {
 pub fn Search.drop_dead_cuts(edit self, most: Int) {
   terms = @loosest_terms()
   (sweeper, cuts) = @sweeper_for_cuts(terms, @orders(terms))
-  @live = live_cuts(sweeper, @ring.lap(), cuts, most)
+  @live = cuts.flat_map(range => live_cuts(sweeper, @ring.lap(), range, most))
 }
 
-fn Search.cuts(self, choices: [Choices], orders: Orders) -> Cuts {
-  if not @live.is_empty() {
-    return Cuts { first: @live[0].first, last: @live[@live.size - 1].last }
-  }
+// Returns the cuts that are worth trying, as ranges in order.
+fn Search.cuts(self, choices: [Choices], orders: Orders) -> List<Cuts> {
+  if @live is some(live) { return live }
 
   // Moving a plan's cut changes which antenna is first, so if orders are missing, every cut counts.
-  if orders.has_every_order { cuts_to_try(choices, @ring.lap()) } else { all_cuts(@ring.lap()) }
+  [if orders.has_every_order { cuts_to_try(choices, @ring.lap()) } else { all_cuts(@ring.lap()) }]
 }
 
 // Returns the cuts to try, and a sweeper that's ready for them.
-fn Search.sweeper_for_cuts(self, terms: [Terms], orders: Orders) -> (Sweeper, Cuts) {
+fn Search.sweeper_for_cuts(self, terms: [Terms], orders: Orders) -> (Sweeper, List<Cuts>) {
   choices = @choices(terms)
   cuts = @cuts(choices, orders)
   var sweeper = Sweeper.new(choices, orders.chains, @budget(terms))
 
   // A few cuts take too few sweeps to repay the search for prices.
-  if cuts.spread() > 10 { sweeper.set_prices(cuts.first, cuts.first + @ring.lap()) }
+  if span_of(cuts) is some(span) and span.spread() > 10 {
+    sweeper.set_prices(span.first, span.first + @ring.lap())
+  }
+
   (sweeper, cuts)
 }
 
@@ -103,7 +104,7 @@ fn Search.sweeper_for_cuts(self, terms: [Terms], orders: Orders) -> (Sweeper, Cu
 // than `needed`. No plan serves more than `ceiling`.
 fn Search.best_plan(self, terms: [Terms], orders: Orders, needed: Int, ceiling: Int) -> Found? {
   (sweeper, cuts) = @sweeper_for_cuts(terms, orders)
-  cut = try fullest_cut(sweeper, @ring.lap(), cuts, needed, ceiling, @live)
+  cut = try fullest_cut(sweeper, @ring.lap(), cuts, needed, ceiling)
   sweep = sweeper.sweep(cut, cut + @ring.lap(), needed) else panic("this cut was swept before")
   Found { plan: plan_of(@site, @ring, sweeper.runs(sweep)), cut }
 }
@@ -115,7 +116,7 @@ pub fn Search.fairest_plan(self, most: Int, terms: [Terms]) -> Plan {
   cuts = @cuts(choices, orders)
   sweeper = Sweeper.new(choices, orders.chains, @budget(terms))
   scorer = Scorer.new(@site.antennas, @ring)
-  cut = fairest_cut(sweeper, scorer, @ring.lap(), cuts, most, @live)
+  cut = fairest_cut(sweeper, scorer, @ring.lap(), cuts, most)
   sweep = sweeper.sweep(cut, cut + @ring.lap(), most, keeps_ties: true)
     else panic("this cut was swept before")
   plan_of(@site, @ring, sweeper.best_ending(sweep, scorer).runs())

@@ -105,7 +105,8 @@ fn Search.most_in_any_order(self) -> Int {
   choices = @choices(@loosest_terms())
   lap = @ring.lap()
   sweeper = Sweeper.new(choices, List.filled_by(choices.size, i => [Size(i)]))
-  cut = fullest_cut(sweeper, lap, cuts_to_try(choices, lap), 0, lap) else panic("nobody is needed")
+  cut = fullest_cut(sweeper, lap, [cuts_to_try(choices, lap)], 0, lap)
+    else panic("nobody is needed")
   sweeper.sweep(cut, cut + lap, 0)?.served() else panic("nobody is needed")
 }
 
