@@ -1,6 +1,6 @@
 // Searches among a ring's cuts by the scores of their laps, once the number served is known.
 import ./cuts { Cuts, span_of }
-import ./scores { Score, Scorer, max_antennas }
+import ./scores { Score, Scorer, max_scored_antennas }
 import ./sweeps { Sweeper }
 
 // No lap from one of these cuts scores below `bound`. For a single cut, that's exact.
@@ -40,6 +40,6 @@ fn score_bound(sweeper: Sweeper, scorer: Scorer, lap: Int, cuts: Cuts, most: Int
   if inner.served() + cuts.spread() > most { return Score.idle() }
 
   // With so little slack, all laps have nearly the same loads, so this bound would rule out none.
-  if sweeper.largest_load() - most < max_antennas { return Score.idle() }
+  if sweeper.largest_load() - most < max_scored_antennas { return Score.idle() }
   sweeper.best_ending(inner, scorer).score
 }

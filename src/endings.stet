@@ -31,8 +31,8 @@ pub fn Sweeper.best_ending(self, sweep: Sweep, scorer: Scorer) -> Frozen<Ending>
     leave_gaps(row, edit endings)
 
     // An ending with nobody served before it is a whole plan, with this stage's antennas off.
-    if row.served[0] == 0 and endings[0] is some(whole) and improves_on(best, whole.score) {
-      best = whole
+    if row.served[0] == 0 and endings[0] is some(ending) and improves_on(best, ending.score) {
+      best = ending
     }
 
     var places = List<Int>()

@@ -6,7 +6,7 @@ import ./plans { Limits }
 import ./rings { Ring }
 import ./sites { Antenna, Site }
 
-const max_antennas = 13
+const max_searched_antennas = 13
 
 // Returns the merit of the best plan.
 pub fn plain_best(site: Site, limits: Limits = Limits {}) -> Merit {
@@ -123,8 +123,10 @@ fn best_lap(roles: [Role], cut: Int, earlier: [Int], max_turns: Int) -> Cost {
 data Cost {
   loss: Int = 0,  // The number served, negated.
   turns: Int = 0,
-  shares: [u64; max_antennas] = [0; max_antennas],     // As bits, which sort as the floats do.
-  tightness: [u64; max_antennas] = [0; max_antennas],  // A full turn, less the room.
+  // As bits, which sort as the floats do.
+  shares: [u64; max_searched_antennas] = [0; max_searched_antennas],
+  // A full turn, less the room.
+  tightness: [u64; max_searched_antennas] = [0; max_searched_antennas],
 }
 
 Cost is Ordered
@@ -138,7 +140,10 @@ fn Cost.plus(self, group: Group, turns: Int) -> Cost {
   }
 }
 
-fn inserted(take falling: [u64; max_antennas], value: u64) -> [u64; max_antennas] {
+fn inserted(
+  take falling: [u64; max_searched_antennas],
+  value: u64,
+) -> [u64; max_searched_antennas] {
   var carried = value
   for edit item in falling {
     if carried > item { swap(edit carried, edit item) }

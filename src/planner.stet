@@ -4,9 +4,9 @@
 import parallel
 import ./fairness { Draft }
 import ./plans { Limits, Plan, is_safe, is_within, passes_check, passes_limits_check }
-import ./quarters { turned_back, turned_site }
+import ./rotations { rotated_back, rotated_site }
 import ./rounding { with_whole_aims }
-import ./scores { max_antennas }
+import ./scores { max_scored_antennas }
 import ./search { Search }
 import ./sites { Site }
 import ./swings { with_least_swing }
@@ -21,7 +21,7 @@ const max_medium_antennas = 12
 
 fn size_of_mast(site: Site) -> MastSize {
   count = site.antennas.size
-  if count <= max_antennas {
+  if count <= max_scored_antennas {
     :small
   } else if count <= max_medium_antennas {
     :medium
@@ -71,7 +71,7 @@ fn plan_medium_mast(site: Site, limits: Limits) -> Plan {
 }
 
 // A search that can't try every order is swayed by where due north falls. But a site has the same
-// four views after a quarter turn, so the best of them serves and turns just as many.
+// four views after it's rotated by 90°, so the best of them serves and turns just as many.
 fn plan_large_mast(site: Site, limits: Limits) -> Outcome {
   first = view(site, limits, 0)
   if first.outcome.is_certainly_fullest and first.outcome.plan.turns(site) == 0 {
@@ -87,17 +87,17 @@ fn plan_large_mast(site: Site, limits: Limits) -> Outcome {
 type View { outcome: Outcome, cost: (Int, Int, Int) }
 
 fn view(site: Site, limits: Limits, quarters: Size) -> View {
-  turned = turned_site(site, quarters)
-  var search = Search.new(turned, limits)
-  exact = draft_by_handfuls(turned, edit search).plan
-  whole = rounded(turned, limits, exact)
-  plan = turned_back(if limits.rounds_aims { whole } else { exact }, quarters)
+  rotated = rotated_site(site, quarters)
+  var search = Search.new(rotated, limits)
+  exact = draft_by_handfuls(rotated, edit search).plan
+  whole = rounded(rotated, limits, exact)
+  plan = rotated_back(if limits.rounds_aims { whole } else { exact }, quarters)
   View {
     outcome: Outcome {
       plan,
       is_certainly_fullest: not search.may_gain_by_reordering(plan.served()),
     },
-    cost: (-plan.served(), exact.turns(turned), whole.turns(turned)),
+    cost: (-plan.served(), exact.turns(rotated), whole.turns(rotated)),
   }
 }
 
@@ -153,5 +153,5 @@ fn certain_outcome(site: Site, limits: Limits, take exact: Plan) -> Outcome {
 
 fn rounded(site: Site, limits: Limits, exact: Plan) -> Plan {
   // Rounding can change which way of sharing out the aims swings the least.
-  with_least_swing(site, with_whole_aims(site, exact, limits.min_room), keeps_ties: true)
+  with_least_swing(site, with_whole_aims(site, exact, limits.min_room), trades_only_to_gain: true)
 }

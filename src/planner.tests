@@ -139,19 +139,19 @@ test "once a plan is carried out, the next serves as many and turns none" (
   }
 }
 
-// A quarter turn keeps positions whole, and moves due north to another part of the site.
-test "turning the whole site changes neither the number served, the shares nor the rooms" (
+// Rotating by 90° keeps positions whole, and moves due north to another part of the site.
+test "rotating the whole site changes neither the number served, the shares nor the rooms" (
   seed: u32,
   antennas: OneToEight,
 ) {
   site = busy_site(seed, antennas, 50)
-  var turned = copy site
-  for edit arc in turned.forbidden { arc.start = (arc.start + 90_00) % 360_00 }
-  for edit customer in turned.customers {
+  var rotated = copy site
+  for edit arc in rotated.forbidden { arc.start = (arc.start + 90_00) % 360_00 }
+  for edit customer in rotated.customers {
     customer.position = Position { east: customer.position.north, north: -customer.position.east }
   }
 
-  expect merit_for(turned) == merit_for(site)
+  expect merit_for(rotated) == merit_for(site)
 }
 
 test "of two ways to pair customers, the one with more room is chosen" {
@@ -374,7 +374,7 @@ fn expect_best_counts(site: Site, limits: Limits) {
   expect (ours.served, ours.turns) == (best.served, best.turns)
 }
 
-// This gives the rules about quarter turns and lower limits too, since the best plan keeps them.
+// This gives the rules about rotations and lower limits too, since the best plan keeps them.
 test "with up to twelve antennas, no plan serves more, or as many with fewer turns" {
   set_time_limit(120s)
   (antennas, seed) = (each(9..=12), u32(each(0..6)))

@@ -4,14 +4,15 @@ import ./rings { Ring }
 import ./sites { Antenna, Positive }
 
 // The most antennas that a score can describe.
-pub const max_antennas = 8
+pub const max_scored_antennas = 8
 
 // Of two scores, the lower is the better. Each list has its largest first, and ends with a 0 for
 // each antenna that's off. Adding the same group to two scores never changes which is lower, which
 // is what lets a search keep only the best way to serve each stretch of the ring.
 pub type Score {
-  shares: [Int; max_antennas] = [0; max_antennas],     // As ranks.
-  tightness: [u16; max_antennas] = [0; max_antennas],  // A full turn, less the room for error.
+  shares: [Int; max_scored_antennas] = [0; max_scored_antennas],  // As ranks.
+  // A full turn, less the room for error.
+  tightness: [u16; max_scored_antennas] = [0; max_scored_antennas],
 }
 
 Score is Ordered
@@ -25,7 +26,7 @@ pub fn Score.plus(self, share_rank: Int, room: Angle) -> Score {
   var sum = Score {}
   sum.shares[0] = max(@shares[0], share_rank)
   sum.tightness[0] = max(@tightness[0], tightness)
-  for i in 1..max_antennas {
+  for i in 1..max_scored_antennas {
     sum.shares[i] = max(@shares[i], min(@shares[i - 1], share_rank))
     sum.tightness[i] = max(@tightness[i], min(@tightness[i - 1], tightness))
   }
@@ -104,7 +105,7 @@ fn share_ranks(antennas: [Antenna], limit: Size) -> List<List<Int>> {
 pub type Scorer { antennas: [Antenna], ring: read Ring, ranks: List<List<Int>> }
 
 pub fn Scorer.new(antennas: [Antenna], ring: Ring) -> Scorer {
-  require antennas.size <= max_antennas
+  require antennas.size <= max_scored_antennas
 
   Scorer { antennas, ring, ranks: share_ranks(antennas, ring.lap()) }
 }

@@ -45,7 +45,7 @@ test "a scorer tells apart any two shares of large antennas" {
   site = even_site(u32(each(0..4)), 3, 600)
   ring = Ring.of(site)
   scorer = Scorer.new(site.antennas, ring)
-  var shares = List<(F64, [Int; max_antennas])>()
+  var shares = List<(F64, [Int; max_scored_antennas])>()
   for index, antenna in site.antennas {
     for load in 1..=min(antenna.capacity, ring.lap()) {
       score = scorer.add(Score.idle(), index, load, 0, 0)

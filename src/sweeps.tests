@@ -148,19 +148,20 @@ test "the places that a sweep skips change neither its total nor its best score"
   any_order = any_order_sweeper(site, rng.below(antennas + 1))
   start = rng.below(ring.lap() + 1)
   end = start + ring.lap()
-  whole = any_order.sweep(start, end, 0, keeps_ties: true) else panic("nobody is needed")
-  expect whole.rows.all(row => row.first == start and row.last() == end)
-  expect any_order.sweep(start, end, whole.served() + 1) is none
+  unskipped = any_order.sweep(start, end, 0, keeps_ties: true) else panic("nobody is needed")
+  expect unskipped.rows.all(row => row.first == start and row.last() == end)
+  expect any_order.sweep(start, end, unskipped.served() + 1) is none
 
   scorer = Scorer.new(site.antennas, ring)
-  for needed in [whole.served(), rng.below(whole.served() + 1)] {
+  for needed in [unskipped.served(), rng.below(unskipped.served() + 1)] {
     quick = any_order.sweep(start, end, needed) else panic("that many were served")
     runs = any_order.runs(quick)
     expect runs.sum(run => any_order.choices[run.antenna].load(run.start, run.end))
-      == whole.served()
+      == unskipped.served()
 
     tied = any_order.sweep(start, end, needed, keeps_ties: true) else panic("that many were served")
-    expect any_order.best_ending(tied, scorer).score == any_order.best_ending(whole, scorer).score
+    expect any_order.best_ending(tied, scorer).score
+      == any_order.best_ending(unskipped, scorer).score
   }
 }
 

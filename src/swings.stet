@@ -7,8 +7,8 @@ import ./sites { Site }
 type End { antenna: Size, bearing: Tick }
 
 // Each group goes with its aim, so the number served, the shares and the rooms don't change.
-// With `keeps_ties`, a kind whose aims are shared out as well as they can be is left as it is.
-pub fn with_least_swing(site: Site, take plan: Plan, keeps_ties: Bool = false) -> Plan {
+// With `trades_only_to_gain`, a kind's aims stay as they are unless trading swings less.
+pub fn with_least_swing(site: Site, take plan: Plan, trades_only_to_gain: Bool = false) -> Plan {
   claim result.served() == (old plan).served()
   claim every i, antenna in site.antennas {
     if not is_turned(antenna, (old plan).aims[i]) { result.aims[i] == (old plan).aims[i] }
@@ -23,7 +23,7 @@ pub fn with_least_swing(site: Site, take plan: Plan, keeps_ties: Bool = false) -
     mounts = clockwise_ends(alike, i => site.antennas[i].aimed)
     targets = clockwise_ends(alike, i => plan.aims[i]?.bearing)
     shift = best_shift(mounts, targets)
-    if keeps_ties and shifted_swing(mounts, targets, shift) == own_swing(mounts, targets) {
+    if trades_only_to_gain and shifted_swing(mounts, targets, shift) == own_swing(mounts, targets) {
       continue
     }
 

@@ -38,7 +38,7 @@ test "a tie can be left as it is, while another kind's aims are shared out again
   var mixed = copy site
   for edit antenna in mixed.antennas[2..] { antenna.range = 2 }
   expect with_least_swing(mixed, plan).served_by == [1, 0, 3, 2]
-  expect with_least_swing(mixed, plan, keeps_ties: true).served_by == [0, 1, 3, 2]
+  expect with_least_swing(mixed, plan, trades_only_to_gain: true).served_by == [0, 1, 3, 2]
 }
 
 test "no other way to share out the aims swings less" (seed: u32, antennas: OneToSeven) {
