@@ -41,9 +41,9 @@ pub fn Sweeper.best_ending(self, sweep: Sweep, scorer: Scorer) -> Frozen<Ending>
     }
 
     for move in @stages[stage].moves {
-      choices = @choices_for(move)
+      choices = @choices_for(move.role)
       before = sweep.rows[move.from]
-      link = Link { antenna: move.antenna, choices, scorer, before, after: row, endings }
+      link = Link { antenna: move.role.antenna, choices, scorer, before, after: row, endings }
       link.extend(edit unvisited[move.from], places)
     }
   }

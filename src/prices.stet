@@ -43,24 +43,19 @@ pub fn Sweeper.bound(self, start: Int, end: Int, needed: Int) -> Int? {
 
 fn Sweeper.moves_per_role(self) -> Int { @stages.sum(stage => stage.moves.size) / @roles().size }
 
-// Returns a move for each way to use an antenna.
-fn Sweeper.roles(self) -> List<Move> {
-  var roles = List<Move>()
+fn Sweeper.roles(self) -> List<Role> {
+  var roles = List<Role>()
   for antenna in 0..@choices.size {
-    free = Move { antenna, from: 0 }
-    if @cost(free) <= @budget.max_turns { roles.push(free) }
-    if @cost(free) > 0 { roles.push(Move { ..free, is_kept: true }) }
+    free = Role { antenna }
+    if @turns_for(free) <= @budget.max_turns { roles.push(free) }
+    if @may_keep(antenna) { roles.push(Role { antenna, is_kept: true }) }
   }
 
   roles
 }
 
-fn Sweeper.turns(self, move: Move) -> Int {
-  if move.is_kept { 0 } else { @cost(move) }
-}
-
-fn Sweeper.price(self, prices: Prices, move: Move) -> Int {
-  prices.antennas[move.antenna] + prices.turn * @turns(move)
+fn Sweeper.price(self, prices: Prices, role: Role) -> Int {
+  prices.antennas[role.antenna] + prices.turn * @turns_for(role)
 }
 
 fn Sweeper.funds(self, prices: Prices) -> Int {
@@ -72,7 +67,7 @@ fn Sweeper.forecast(self, start: Int, end: Int, needed: Int = 0) -> Forecast? {
   prices = if @is_very_slow() { @best_prices(start, end, needed) } else { copy try @prices }
   var funds: List<Int> = [@funds(prices)]
   for stage in @stages[1..] {
-    funds.push(funds[stage.moves[0].from] - @price(prices, stage.moves[0]))
+    funds.push(funds[stage.moves[0].from] - @price(prices, stage.moves[0].role))
   }
 
   Forecast { start, profits: @trade(prices, start, end).profits, funds }
@@ -89,8 +84,8 @@ fn Sweeper.best_prices(self, start: Int, end: Int, needed: Int = 0) -> Prices {
     if forecast < lowest { (best, lowest) = (prices, forecast) }
 
     var extra_uses = List.filled(@choices.size, -1)
-    for move in trade.moves { extra_uses[move.antenna] += 1 }
-    prices.adjust(step, extra_uses, trade.moves.sum(move => @turns(move)) - @budget.max_turns)
+    for role in trade.used { extra_uses[role.antenna] += 1 }
+    prices.adjust(step, extra_uses, trade.used.sum(role => @turns_for(role)) - @budget.max_turns)
     step = step * 93 / 100
   }
 
@@ -105,8 +100,8 @@ fn Prices.adjust(edit self, step: Int, extra_uses: [Int], extra_turns: Int) {
   @turn = max(0, @turn + step * extra_turns / length)
 }
 
-// The best profit from each place on, and the moves that make it from the first.
-type Trade { profits: List<Int>, moves: List<Move> }
+// The best profit from each place on, and the roles that make it from the first.
+type Trade { profits: List<Int>, used: List<Role> }
 
 fn Sweeper.trade(self, prices: Prices, start: Int, end: Int) -> Trade {
   roles = @roles()
@@ -124,17 +119,17 @@ fn Sweeper.trade(self, prices: Prices, start: Int, end: Int) -> Trade {
     profits[place - start] = best
   }
 
-  var moves = List<Move>(), place = start
+  var used = List<Role>(), place = start
   while place < end {
     if picks[place - start] is some((role, run_end)) {
-      moves.push(roles[role])
+      used.push(roles[role])
       place = run_end
     } else {
       place += 1
     }
   }
 
-  Trade { profits, moves }
+  Trade { profits, used }
 }
 
 // One role, at its price. From `first` on, `ends` has those that a run may still choose, best

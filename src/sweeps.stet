@@ -6,8 +6,11 @@ import ./choices { Choices }
 import ./runs { Run }
 import ./scores { Score, Scorer }
 
-// The last antenna of a stage, going clockwise, and the stage that holds the others.
-data Move { antenna: Size, from: Size, is_kept: Bool = false }
+// One way to use an antenna: aimed freely, or kept as it's mounted.
+data Role { antenna: Size, is_kept: Bool = false }
+
+// The role of a stage's last antenna, going clockwise, and the stage that holds the others.
+data Move { role: Role, from: Size }
 
 type Stage { moves: List<Move>, largest_load: Int }
 
@@ -37,9 +40,9 @@ pub fn Sweeper.set_chains(edit self, chains: [List<Size>]) {
   @stages = @split_by_turns(moves_for(chains))
 }
 
-// Returns the moves into each set of antennas. `chains` holds each antenna once. Those in one chain
-// keep their order, and every way to interleave the chains is tried. So a set's number has a digit
-// for each chain, which says how many of its antennas the set has.
+// Returns the moves into each set of antennas, all aimed freely. `chains` holds each antenna once.
+// Those in one chain keep their order, and every way to interleave the chains is tried. So a set's
+// number has a digit for each chain, which says how many of its antennas the set has.
 fn moves_for(chains: [List<Size>]) -> List<List<Move>> {
   var sets: List<List<Move>> = [[]]
   for chain in chains {
@@ -48,7 +51,7 @@ fn moves_for(chains: [List<Size>]) -> List<List<Move>> {
       first = sets.size
       for earlier in 0..step {
         var moves = sets[earlier].map(move => Move { ..move, from: first + move.from })
-        moves.push(Move { antenna, from: first - step + earlier })
+        moves.push(Move { role: Role { antenna }, from: first - step + earlier })
         sets.push(moves)
       }
     }
@@ -70,23 +73,28 @@ fn Split.stage(self, turns: Int) -> Size? {
 fn Sweeper.split_by_turns(self, sets: [List<Move>]) -> List<Stage> {
   var stages = List<Stage>(), splits = List<Split>()
   for moves in sets {
-    mounted = if moves.first() is some(move) { splits[move.from].mounted + @cost(move) } else { 0 }
+    mounted = if moves.first() is some(move) {
+      splits[move.from].mounted + @turns_for(move.role)
+    } else {
+      0
+    }
+
     fewest = max(0, @budget.max_turns - (@budget.kept.size - mounted))
     split = Split { first: stages.size, mounted, fewest, most: min(mounted, @budget.max_turns) }
     for turns in split.fewest..=split.most {
       var stage = Stage { moves: [], largest_load: 0 }
       for move in moves {
-        if splits[move.from].stage(turns - @cost(move)) is some(from) {
+        if splits[move.from].stage(turns - @turns_for(move.role)) is some(from) {
           stage.moves.push(Move { ..move, from })
         }
 
-        if @cost(move) > 0 and splits[move.from].stage(turns) is some(from) {
-          stage.moves.push(Move { ..move, from, is_kept: true })
+        if @may_keep(move.role.antenna) and splits[move.from].stage(turns) is some(from) {
+          stage.moves.push(Move { role: Role { ..move.role, is_kept: true }, from })
         }
       }
 
       for move in stage.moves {
-        load = stages[move.from].largest_load + @choices_for(move).largest_load
+        load = stages[move.from].largest_load + @choices_for(move.role).largest_load
         stage.largest_load = max(stage.largest_load, load)
       }
 
@@ -99,14 +107,16 @@ fn Sweeper.split_by_turns(self, sets: [List<Move>]) -> List<Stage> {
   stages
 }
 
-// Returns the turns that it takes to aim a move's antenna freely.
-fn Sweeper.cost(self, move: Move) -> Int {
-  if @budget.kept.has(move.antenna) { 1 } else { 0 }
+fn Sweeper.may_keep(self, antenna: Size) -> Bool { @budget.kept.has(antenna) }
+
+// Returns how many of the budget's turns this role spends.
+fn Sweeper.turns_for(self, role: Role) -> Int {
+  if not role.is_kept and @may_keep(role.antenna) { 1 } else { 0 }
 }
 
-fn Sweeper.choices_for(self, move: Move) -> read Choices {
-  if not move.is_kept { return @choices[move.antenna] }
-  @budget.kept.get(move.antenna) else panic("only the budget's antennas are kept")
+fn Sweeper.choices_for(self, role: Role) -> read Choices {
+  if not role.is_kept { return @choices[role.antenna] }
+  @budget.kept.get(role.antenna) else panic("only the budget's antennas are kept")
 }
 
 // No plan serves more than this.
@@ -168,14 +178,14 @@ fn Sweeper.next_row(
     before = rows[move.from]
     served = before.served.first() else continue
     first = min(first, before.first + max(0, least - served))
-    last = max(last, min(@choices_for(move).latest_end[before.last()], end))
+    last = max(last, min(@choices_for(move.role).latest_end[before.last()], end))
   }
 
   if first > last { return Row { first, served: [] } }
   var row = Row { first, served: List.filled(last - first + 1, 0) }
   for move in stage.moves {
     before = rows[move.from]
-    if not before.served.is_empty() { row.improve(before, @choices_for(move), edit gains) }
+    if not before.served.is_empty() { row.improve(before, @choices_for(move.role), edit gains) }
   }
 
   // Passing over a place loses nobody who's served already.
@@ -265,7 +275,13 @@ pub fn Sweeper.runs(self, sweep: Sweep) -> List<Run> {
     row = sweep.rows[stage]
     while end > row.first and row.at(end - 1) == row.at(end) { end -= 1 }
     (move, start) = @last_move(sweep, stage, end)
-    runs.push(Run { antenna: move.antenna, start, end, kept_at: @choices_for(move).kept_at })
+    runs.push(Run {
+      antenna: move.role.antenna,
+      start,
+      end,
+      kept_at: @choices_for(move.role).kept_at,
+    })
+
     (stage, end) = (move.from, start)
   }
 
@@ -277,7 +293,7 @@ fn Sweeper.last_move(self, sweep: Sweep, stage: Size, end: Int) -> (Move, Int) {
   total = sweep.rows[stage].at(end)
   for move in @stages[stage].moves {
     before = sweep.rows[move.from]
-    choices = @choices_for(move)
+    choices = @choices_for(move.role)
     for start in max(before.first, choices.earliest_start[end])..=min(before.last(), end) {
       if before.at(start) + choices.load(start, end) == total { return (move, start) }
     }
