@@ -2,6 +2,10 @@
 import ./cuts { Cuts, span_of }
 import ./sweeps { Sweeper }
 
+// `live_cuts` stops halving once a range is so short that a lap has this many. Going on to single
+// cuts would take too long where they're all live.
+const live_ranges_per_lap = 200
+
 // No lap from one of these cuts serves more than `bound`. For a single cut, that's exact.
 type Branch { cuts: Cuts, bound: Int }
 
@@ -32,11 +36,10 @@ pub fn fullest_cut(sweeper: Sweeper, lap: Int, live: [Cuts], needed: Int, ceilin
   }
 }
 
-// Returns ranges that have every one of these cuts from which a lap serves `most`. It stops short
-// of single cuts, which would take too long where they all do.
+// Returns ranges that have every one of these cuts from which a lap serves `most`.
 pub fn live_cuts(sweeper: Sweeper, lap: Int, cuts: Cuts, most: Int) -> List<Cuts> {
   if served_bound(sweeper, lap, cuts, most) is none { return [] }
-  if cuts.spread() <= lap / 200 { return [cuts] }
+  if cuts.spread() <= lap / live_ranges_per_lap { return [cuts] }
   cuts.halves().flat_map(half => live_cuts(sweeper, lap, half, most))
 }
 

@@ -10,6 +10,17 @@ part of sweeps
 // What a customer pays. Prices and profits are in hundredths of that.
 const fee = 100
 
+// One pass takes about as long as four moves for each role, and finding prices takes about a
+// hundred passes. So with this many moves for each role, several sweeps repay one set of prices.
+const moves_to_share_prices = 40
+
+// With this many, a single sweep repays prices of its own.
+const moves_for_own_prices = 1000
+
+// Each change of the prices is this much of the one before, until it's below `least_step`.
+const step_percent = 93
+const least_step = fee / 20
+
 type Price = Int where it >= 0
 type Prices { antennas: List<Price>, turn: Price }
 
@@ -25,13 +36,14 @@ fn Forecast.most_after(self, stage: Size, place: Int) -> Int {
 fn Forecast.most(self) -> Int { @most_after(0, @start) }
 
 // Finds prices for the sweeps of stretches like this one, if those are slow enough to gain by it.
-// One pass takes about as long as four moves for each role, and this takes about a hundred passes.
 pub fn Sweeper.set_prices(edit self, start: Int, end: Int) {
-  if @moves_per_role() >= 40 and not @is_very_slow() { @prices = @best_prices(start, end) }
+  if @moves_per_role() >= moves_to_share_prices and not @is_very_slow() {
+    @prices = @best_prices(start, end)
+  }
 }
 
 // Says whether every sweep is worth prices of its own.
-fn Sweeper.is_very_slow(self) -> Bool { @moves_per_role() >= 1000 }
+fn Sweeper.is_very_slow(self) -> Bool { @moves_per_role() >= moves_for_own_prices }
 
 // Returns the most that `start..end` might serve, or none if that's fewer than `needed`.
 pub fn Sweeper.bound(self, start: Int, end: Int, needed: Int) -> Int? {
@@ -78,7 +90,7 @@ fn Sweeper.forecast(self, start: Int, end: Int, needed: Int = 0) -> Forecast? {
 fn Sweeper.best_prices(self, start: Int, end: Int, needed: Int = 0) -> Prices {
   var prices = Prices { antennas: List.filled(@choices.size, 0), turn: 0 }
   var best = copy prices, lowest = Int.max_value(), step = fee * (end - start) / @choices.size
-  while step >= fee / 20 and lowest >= fee * needed {
+  while step >= least_step and lowest >= fee * needed {
     trade = @trade(prices, start, end)
     forecast = @funds(prices) + trade.profits[0]
     if forecast < lowest { (best, lowest) = (prices, forecast) }
@@ -86,7 +98,7 @@ fn Sweeper.best_prices(self, start: Int, end: Int, needed: Int = 0) -> Prices {
     var extra_uses = List.filled(@choices.size, -1)
     for role in trade.used { extra_uses[role.antenna] += 1 }
     prices.adjust(step, extra_uses, trade.used.sum(role => @turns_for(role)) - @budget.max_turns)
-    step = step * 93 / 100
+    step = step * step_percent / 100
   }
 
   best

@@ -14,6 +14,9 @@ import ./scores { Scorer }
 import ./sites { Site }
 import ./sweeps { Budget, Sweeper }
 
+// Cuts that are spread no wider than this take too few sweeps to repay the search for prices.
+const max_unpriced_spread = 10
+
 pub type Search {
   site: read Site,
   ring: Ring,
@@ -91,9 +94,7 @@ fn Search.sweeper_for_cuts(self, terms: [Terms], orders: Orders) -> (Sweeper, Li
   choices = @choices(terms)
   cuts = @cuts(choices, orders)
   var sweeper = Sweeper.new(choices, orders.chains, @budget(terms))
-
-  // A few cuts take too few sweeps to repay the search for prices.
-  if span_of(cuts) is some(span) and span.spread() > 10 {
+  if span_of(cuts) is some(span) and span.spread() > max_unpriced_spread {
     sweeper.set_prices(span.first, span.first + @ring.lap())
   }
 
