@@ -20,23 +20,30 @@ fn merit_for(site: Site, limits: Limits = Limits {}) -> Merit {
   merit_in(site, make_plan(site, limits).plan)
 }
 
-test "no choice of consecutive groups is better" (seed: u32, antennas: OneToThree) {
+test "with up to three antennas, the model finds no better plan" (seed: u32, antennas: OneToThree) {
   expect_best(random_site(seed, antennas, 6))
 }
 
-test "nor is any with four antennas" { expect_best(random_site(u32(each(0..60)), 4, 6)) }
+test "with four antennas, the model finds no better plan" {
+  expect_best(random_site(u32(each(0..60)), 4, 6))
+}
 
-test "nor is any with up to eight" { expect_best(random_site(u32(each(0..6)), each(5..=8), 4)) }
+test "with five to eight antennas, the model finds no better plan" {
+  expect_best(random_site(u32(each(0..6)), each(5..=8), 4))
+}
 
-test "nor is any within the limits" (seed: u32, antennas: OneToThree) {
+test "within any limits, the model finds no better plan" (seed: u32, antennas: OneToThree) {
   expect_best(random_site(seed, antennas, 6), random_limits(seed))
 }
 
-test "nor on a mast that's already up" (seed: u32, antennas: OneToThree) {
+test "with up to three mounted antennas, the model finds no better plan" (
+  seed: u32,
+  antennas: OneToThree,
+) {
   expect_best(mounted(random_site(seed, antennas, 6), seed), random_limits(seed))
 }
 
-test "nor on one with up to eight antennas" {
+test "with up to eight mounted antennas, the model finds no better plan" {
   seed = u32(each(0..8))
   expect_best(mounted(random_site(seed, each(4, 6, 8), 4), seed), random_limits(seed))
 }
@@ -67,12 +74,15 @@ test "a plain search finds nothing better on a larger site" (seed: u32, antennas
   expect merit_for(site) == plain_best(site)
 }
 
-test "nor does it among evenly spread customers" (seed: u32, antennas: TwoToSix) {
+test "a plain search finds nothing better among evenly spread customers" (
+  seed: u32,
+  antennas: TwoToSix,
+) {
   site = even_site(seed, antennas, 60 + Int(seed % 61))
   expect merit_for(site) == plain_best(site)
 }
 
-test "nor with up to 300 of them, or up to eight antennas" {
+test "a plain search finds nothing better with up to 300 customers, or up to eight antennas" {
   set_time_limit(120s)
   (antennas, customers) = each((2, 300), (3, 300), (4, 300), (5, 300), (6, 200), (7, 80), (8, 60))
   site = even_site(u32(each(0..6)), antennas, customers)
@@ -80,7 +90,7 @@ test "nor with up to 300 of them, or up to eight antennas" {
 }
 
 // A bound that's slightly too tight serves fewer on the first five, and balances the rest worse.
-test "nor on sites where the best cut is easily pruned" {
+test "a plain search finds nothing better where the best cut is easily pruned" {
   (seed, antennas, customers) = each(
     (65, 2, 125),
     (286, 3, 105),
@@ -96,17 +106,20 @@ test "nor on sites where the best cut is easily pruned" {
   expect merit_for(site) == plain_best(site)
 }
 
-test "nor in villages, with six to eight antennas" {
+test "a plain search finds nothing better in villages, with six to eight antennas" {
   site = busy_site(u32(each(0..12)), each(6..=8), 30)
   expect merit_for(site) == plain_best(site)
 }
 
-test "nor with mounted antennas, within any limits" (seed: u32, antennas: OneToFive) {
+test "a plain search finds nothing better with mounted antennas, within any limits" (
+  seed: u32,
+  antennas: OneToFive,
+) {
   site = mounted_site(seed, antennas, 40)
   expect merit_for(site, random_limits(seed)) == plain_best(site, random_limits(seed))
 }
 
-test "nor with up to 150 customers, or up to eight mounted antennas" {
+test "a plain search finds nothing better with up to 150 customers, or up to eight mounted antennas" {
   set_time_limit(120s)
   (antennas, customers) = each((3, 150), (4, 120), (6, 50), (8, 20))
   seed = u32(each(0..6))
@@ -114,7 +127,10 @@ test "nor with up to 150 customers, or up to eight mounted antennas" {
   expect merit_for(site, random_limits(seed)) == plain_best(site, random_limits(seed))
 }
 
-test "reordering mounted antennas changes nothing either" (seed: u32, antennas: OneToEight) {
+test "reordering mounted antennas changes neither the counts, the shares nor the rooms" (
+  seed: u32,
+  antennas: OneToEight,
+) {
   site = mounted_site(seed, antennas, 30)
   var rng = random.new(seed), reordered = copy site
   rng.shuffle(edit reordered.antennas)
@@ -210,7 +226,7 @@ test "with too many antennas to try every order, a plan that can't be beaten is 
   expect outcome.is_certainly_fullest and outcome.plan.loads() == List.filled(30, 2)
 }
 
-test "so is one that fills every antenna" {
+test "with too many antennas to try every order, a plan that fills them all is still certain" {
   count = each(9, 13)
   outcome =
     make_plan(site_file.parse(different_antennas(count, 20) + village("n", 100, 3 * count + 3)))
@@ -262,7 +278,7 @@ test "no antenna is switched off while it could serve someone" (seed: u32, anten
   expect not wastes_an_antenna(site)
 }
 
-test "nor is any among hamlets, where that happens most easily" {
+test "among hamlets, where it's likeliest, no antenna is off while it could serve someone" {
   expect not wastes_an_antenna(hamlet_site(u32(each(0..20)), each(9, 12, 20)))
 }
 
@@ -382,7 +398,7 @@ test "with up to twelve antennas, no plan serves more, or as many with fewer tur
   expect_best_counts(site, random_limits(seed))
 }
 
-test "nor on masts where moving a few antennas at a time misses the best order" {
+test "twelve antennas serve the most with the fewest turns, even where moving handfuls wouldn't" {
   set_time_limit(120s)
   seed = u32(each(32, 49, 52, 60, 90, 101, 107))
   expect_best_counts(tight_site(seed, 12), random_limits(seed))

@@ -97,7 +97,7 @@ fn mounted_at(endings: [Str]) -> Site {
   site_file.parse(lines.join("\n"))
 }
 
-test "it counts a turn of a hundredth, but not an antenna that's kept, off or not mounted" {
+test "the limits count a turn of a hundredth, but not an antenna that's kept, off or not mounted" {
   site = mounted_at(["aimed 337.49", "aimed 337.5", "aimed 90", ""])
   plan = Plan { aims: [centered, centered, none, centered], served_by: [] }
   expect passes_limits_check(site, Limits { max_turns: 1 }, plan)

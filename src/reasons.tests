@@ -44,7 +44,7 @@ test "every reason is true where only some orders of the antennas are tried" {
   expect_true_reasons(random_site(u32(each(0..40)), 11, 40))
 }
 
-test "it is there with mounted antennas too" {
+test "every reason is true with ten mounted antennas, within any limits" {
   seed = u32(each(0..20))
   expect_true_reasons(mounted(random_site(seed, 10, 30), seed), random_limits(seed))
 }

@@ -16,12 +16,12 @@ test "an aim isn't rounded if that would lose a customer" {
   expect whole_aim(pair_with("45.9")) == Aim { bearing: 22_50, room: 45 }
 }
 
-test "nor if that would leave less room than was asked for" {
+test "an aim isn't rounded if that would leave less room than was asked for" {
   expect whole_aim(pair_with("50"), 2_00) == Aim { bearing: 23_00, room: 2_00 }
   expect whole_aim(pair_with("50"), 2_01) == Aim { bearing: 22_50, room: 2_50 }
 }
 
-test "nor if that would touch a forbidden direction" {
+test "an aim isn't rounded if that would touch a forbidden direction" {
   expect whole_aim("{pair_with("60")}\nforbid 352\nforbid 53") == Aim { bearing: 22_50, room: 49 }
 }
 

@@ -110,7 +110,10 @@ fn Search.most_in_any_order(self) -> Int {
   sweeper.sweep(cut, cut + lap, 0)?.served() else panic("nobody is needed")
 }
 
-test "a total that's called certain is the most in any order" (seed: u32, kinds: OneToTen) {
+test "where reordering is said to gain nothing, the total is the most in any order" (
+  seed: u32,
+  kinds: OneToTen,
+) {
   site = with_kinds(even_site(seed, 10, 20 + Int(seed % 21)), kinds)
   search = Search.new(site)
   served = search.fullest_plan().plan.served()

@@ -19,13 +19,13 @@ test "antennas swing the shorter way round, and their customers go with the aims
     == Plan { aims: [plan.aims[1], plan.aims[0]], served_by: [1, 0] }
 }
 
-test "an antenna that's kept, off or not mounted has no part in it" {
+test "an antenna that's kept, off or not mounted doesn't trade aims" {
   (site, plan) =
     site_and_plan([(0, 90_00), (90_00, 90_00), (90_00, none), (none, 0), (180_00, 200_00)])
   expect with_least_swing(site, plan) == plan
 }
 
-test "nor has one of another width, range or capacity" {
+test "antennas that differ in width, range or capacity don't trade aims" {
   (site, plan) = site_and_plan([(350_00, 170_00), (180_00, 10_00)])
   (width, range, capacity) = each((90_10, 1, 1), (90_00, 2, 1), (90_00, 1, 2))
   var mixed = copy site

@@ -58,7 +58,8 @@ test "past eight antennas, customers on either side of due north are neighbors" 
   expect_plan("--turns 0 --room 7", site, plan)
 }
 
-test "that site has the same groups after a quarter turn" with scenarios {
+test "eleven antennas keep their groups when a rotation moves due north from between neighbors"
+    with scenarios {
   site = """
     antenna a width 60 range 10 capacity 1 aimed 250
     antenna b width 20 range 10 capacity 2 aimed 30

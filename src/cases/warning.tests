@@ -56,7 +56,7 @@ const plan_for_three_tiers = """
   far3: switch off, no customers
   """
 
-test "says so when another order of the antennas might serve more" with scenarios {
+test "a plan warns when another order of the antennas might serve more" with scenarios {
   lines = List.filled_by(14, i => "customer c{i} {i} 9\n")
     + List.filled_by(13, i => "antenna a{i} width 1 range {90 + i} capacity 2\n")
   with_tool(() => {
@@ -65,7 +65,7 @@ test "says so when another order of the antennas might serve more" with scenario
   })
 }
 
-test "that warning follows the number of turns" with scenarios {
+test "the warning of other orders follows the number of turns" with scenarios {
   lines = List.filled_by(14, i => "customer c{i} {i} 9\n")
     + List.filled_by(13, i => "antenna a{i} width 1 range {90 + i} capacity 2 aimed 180\n")
   with_tool(() => {
@@ -88,7 +88,8 @@ test "nine mounted antennas that leave someone out don't warn of other orders" w
   expect_plan("--turns 0", [three_tiers, faced, fir].join("\n"), plan)
 }
 
-test "nor do they with a turn, in whole degrees" with scenarios {
+test "nine mounted antennas with a turn, in whole degrees, don't warn of other orders"
+    with scenarios {
   customers = """
     customer ash 15 27
     customer birch 15 -27
@@ -130,7 +131,7 @@ test "nor do they with a turn, in whole degrees" with scenarios {
   expect_plan("--turns 1 --whole", [three_tiers, customers].join("\n"), plan)
 }
 
-test "nor do nine that aren't mounted" with scenarios {
+test "nine antennas that aren't mounted don't warn of other orders" with scenarios {
   site = """
     antenna a1 width 30.0 range 10 capacity 2
     antenna a2 width 30.0 range 20 capacity 2
@@ -174,7 +175,7 @@ test "nor do nine that aren't mounted" with scenarios {
   expect_plan("", site, plan)
 }
 
-test "nor do twelve" with scenarios {
+test "twelve mounted antennas that leave someone out don't warn of other orders" with scenarios {
   plan = """
     Serving 4 of 5 customers.
     Turning 0 of 12 mounted antennas.
@@ -193,7 +194,7 @@ test "nor do twelve" with scenarios {
   expect_plan("--turns 0", [three_tiers, fourth_tier, faced, fir].join("\n"), plan)
 }
 
-test "thirteen do, even if most are switched off" with scenarios {
+test "thirteen antennas warn of other orders, even if most are switched off" with scenarios {
   plan = """
     Serving 4 of 5 customers.
     Turning 0 of 13 mounted antennas.
@@ -215,7 +216,7 @@ test "thirteen do, even if most are switched off" with scenarios {
   expect_plan("--turns 0", [three_tiers, fourth_tier, link, faced, fir].join("\n"), plan)
 }
 
-test "thirteen that serve everyone don't" with scenarios {
+test "thirteen antennas that serve everyone don't warn of other orders" with scenarios {
   plan = """
     Serving 4 of 4 customers.
     Turning 0 of 13 mounted antennas.

@@ -167,7 +167,8 @@ test "an aim that can't be rounded is marked" with scenarios {
   expect_plan("--whole", site, plan)
 }
 
-test "the mark follows a turn, and isn't for a kept aim or a plan without --whole" with scenarios {
+test "'too tight to round' follows a turn, and isn't for a kept aim or a plan without --whole"
+    with scenarios {
   site = """
     antenna north width 45.5 range 99 capacity 2 aimed 130
     antenna south width 30 range 99 capacity 2 aimed 180.25
