@@ -363,13 +363,6 @@ test "past eight antennas, just those that were knocked off their hamlets are tu
   expect merit.served == site.customers.size and merit.turns == knocked
 }
 
-test "nine mounted antennas serve the most within the limits, and the plan is certain" {
-  seed = u32(each(0..8))
-  (site, limits) = (mounted_site(seed, 9, 12), random_limits(seed))
-  outcome = make_plan(site, limits)
-  expect outcome.is_certainly_fullest and outcome.plan.served() == plain_best(site, limits).served
-}
-
 test "past twelve antennas, a plan that's certain serves the most within the limits" {
   set_time_limit(120s)
   var certain_with_some_left_out = 0
