@@ -20,6 +20,56 @@ fn merit_for(site: Site, limits: Limits = Limits {}) -> Merit {
   merit_in(site, make_plan(site, limits).plan)
 }
 
+fn expect_best(site: Site, limits: Limits = Limits {}) {
+  ours = duties_in(site, make_plan(site, limits).plan)
+  plans = every_plan(site, limits)
+  expect plans.has(ours)
+  merit = merit_of(site, ours)
+  for other in plans { expect not merit_of(site, other).beats(merit) }
+
+  // This holds the plain search to the model too, since larger sites rely on it.
+  expect plain_best(site, limits) == merit
+}
+
+fn village(name: Str, north: Int, size: Int) -> Text {
+  List.filled_by(size, i => "customer {name}{i} {i} {north}\n").join("")
+}
+
+// Each antenna has its own range, so no two are alike.
+fn different_antennas(count: Int, width: Int) -> Text {
+  List.filled_by(count, i => "antenna a{i} width {width} range {900 + i} capacity 3\n").join("")
+}
+
+// Says whether an antenna that's off could take someone who's left out, and break no rule.
+fn wastes_an_antenna(site: Site, limits: Limits = Limits {}) -> Bool {
+  plan = make_plan(site, limits).plan
+  ring = Ring.of(site)
+  for index, antenna in site.antennas {
+    if plan.load(index) > 0 { continue }
+    for place in 0..ring.lap() {
+      customer = ring.stop(place).customer
+      if plan.served_by[customer] is not none { continue }
+      var fuller = copy plan
+      fuller.served_by[customer] = index
+      for kept_at in [none, antenna.aimed] {
+        fuller.aims[index] = ring.best_aim(antenna.width, place, place, kept_at)
+        if passes_check(site, fuller) and passes_limits_check(site, limits, fuller) { return true }
+      }
+    }
+  }
+
+  false
+}
+
+fn expect_best_counts(site: Site, limits: Limits) {
+  (ours, best) = (merit_for(site, limits), plain_best(site, limits))
+  expect (ours.served, ours.turns) == (best.served, best.turns)
+}
+
+fn Plan.groups(self) -> Set<List<Bool>> {
+  Set.of(List.filled_by(@aims.size, i => @served_by.map(server => server == i)))
+}
+
 test "with up to three antennas, the model finds no better plan" (seed: u32, antennas: OneToThree) {
   expect_best(random_site(seed, antennas, 6))
 }
@@ -46,17 +96,6 @@ test "with up to three mounted antennas, the model finds no better plan" (
 test "with up to eight mounted antennas, the model finds no better plan" {
   seed = u32(each(0..8))
   expect_best(mounted(random_site(seed, each(4, 6, 8), 4), seed), random_limits(seed))
-}
-
-fn expect_best(site: Site, limits: Limits = Limits {}) {
-  ours = duties_in(site, make_plan(site, limits).plan)
-  plans = every_plan(site, limits)
-  expect plans.has(ours)
-  merit = merit_of(site, ours)
-  for other in plans { expect not merit_of(site, other).beats(merit) }
-
-  // This holds the plain search to the model too, since larger sites rely on it.
-  expect plain_best(site, limits) == merit
 }
 
 test "reordering the antennas changes neither the number served, the shares nor the rooms" (
@@ -179,10 +218,6 @@ test "of two ways to pair customers, the one with more room is chosen" {
     == [Duty { load: 2, room: 67_50 }, Duty { load: 2, room: 67_50 }]
 }
 
-fn village(name: Str, north: Int, size: Int) -> Text {
-  List.filled_by(size, i => "customer {name}{i} {i} {north}\n").join("")
-}
-
 test "loads are in proportion to capacities" {
   antennas = "antenna a width 90 range 999 capacity 20\nantenna b width 90 range 999 capacity 40\n"
   expect plan_for(antennas + village("n", 100, 12)).loads() == [4, 8]
@@ -214,11 +249,6 @@ test "customers in one direction can be split between antennas" {
       + "customer a 9 0\ncustomer b 1 0\ncustomer c 8 0\ncustomer d 2 0"
   )
   expect plan.served_by == [0, 1, 0, 1]
-}
-
-// Each antenna has its own range, so no two are alike.
-fn different_antennas(count: Int, width: Int) -> Text {
-  List.filled_by(count, i => "antenna a{i} width {width} range {900 + i} capacity 3\n").join("")
 }
 
 test "with too many antennas to try every order, a plan that can't be beaten is still certain" {
@@ -280,27 +310,6 @@ test "no antenna is switched off while it could serve someone" (seed: u32, anten
 
 test "among hamlets, where it's likeliest, no antenna is off while it could serve someone" {
   expect not wastes_an_antenna(hamlet_site(u32(each(0..20)), each(9, 12, 20)))
-}
-
-// Says whether an antenna that's off could take someone who's left out, and break no rule.
-fn wastes_an_antenna(site: Site, limits: Limits = Limits {}) -> Bool {
-  plan = make_plan(site, limits).plan
-  ring = Ring.of(site)
-  for index, antenna in site.antennas {
-    if plan.load(index) > 0 { continue }
-    for place in 0..ring.lap() {
-      customer = ring.stop(place).customer
-      if plan.served_by[customer] is not none { continue }
-      var fuller = copy plan
-      fuller.served_by[customer] = index
-      for kept_at in [none, antenna.aimed] {
-        fuller.aims[index] = ring.best_aim(antenna.width, place, place, kept_at)
-        if passes_check(site, fuller) and passes_limits_check(site, limits, fuller) { return true }
-      }
-    }
-  }
-
-  false
 }
 
 // No rule promises the best order, so this keeps the loss from growing where order matters most.
@@ -378,11 +387,6 @@ test "past twelve antennas, a plan that's certain serves the most within the lim
   expect certain_with_some_left_out >= 3
 }
 
-fn expect_best_counts(site: Site, limits: Limits) {
-  (ours, best) = (merit_for(site, limits), plain_best(site, limits))
-  expect (ours.served, ours.turns) == (best.served, best.turns)
-}
-
 // This gives the rules about rotations and lower limits too, since the best plan keeps them.
 test "with up to twelve antennas, no plan serves more, or as many with fewer turns" {
   set_time_limit(120s)
@@ -395,10 +399,6 @@ test "twelve antennas serve the most with the fewest turns, even where moving ha
   set_time_limit(120s)
   seed = u32(each(32, 49, 52, 60, 90, 101, 107))
   expect_best_counts(tight_site(seed, 12), random_limits(seed))
-}
-
-fn Plan.groups(self) -> Set<List<Bool>> {
-  Set.of(List.filled_by(@aims.size, i => @served_by.map(server => server == i)))
 }
 
 test "whole aims serve the same groups, turn no more, and leave a kept antenna alone" (

@@ -62,6 +62,16 @@ fn Cuts.and_parts(self) -> List<Cuts> {
   [self] + @halves().flat_map(half => half.and_parts())
 }
 
+// Tries every order, however many stages that takes.
+fn Search.most_in_any_order(self) -> Int {
+  choices = @choices(@loosest_terms())
+  lap = @ring.lap()
+  sweeper = Sweeper.new(choices, List.filled_by(choices.size, i => [Size(i)]))
+  cut = fullest_cut(sweeper, lap, [cuts_to_try(choices, lap)], 0, lap)
+    else panic("nobody is needed")
+  sweeper.sweep(cut, cut + lap, 0)?.served() else panic("nobody is needed")
+}
+
 // Only a ring this long leaves dead cuts inside the live ranges.
 test "dropping dead cuts doesn't change the best score on a long ring" {
   seed = u32(each(0..6))
@@ -98,16 +108,6 @@ test "where orders are missing, the fullest plan is the best from any cut" (
   sweeper = search.sweeper(search.loosest_terms())
   lap = search.ring.lap()
   for cut in 0..lap { expect sweeper.sweep(cut, cut + lap, most + 1) is none }
-}
-
-// Tries every order, however many stages that takes.
-fn Search.most_in_any_order(self) -> Int {
-  choices = @choices(@loosest_terms())
-  lap = @ring.lap()
-  sweeper = Sweeper.new(choices, List.filled_by(choices.size, i => [Size(i)]))
-  cut = fullest_cut(sweeper, lap, [cuts_to_try(choices, lap)], 0, lap)
-    else panic("nobody is needed")
-  sweeper.sweep(cut, cut + lap, 0)?.served() else panic("nobody is needed")
 }
 
 test "where reordering is said to gain nothing, the total is the most in any order" (

@@ -20,6 +20,35 @@ fn sweeper(chains: [List<Size>]) -> Sweeper {
   Sweeper.new(site.antennas.map(antenna => Choices.of(ring, antenna, terms)), chains)
 }
 
+// Tries the antennas in any order, and may turn `turns` of those that are mounted.
+fn any_order_sweeper(site: Site, turns: Int) -> Sweeper {
+  ring = Ring.of(site)
+  var choices = List<Choices>(), kept = Map<Size, Choices>()
+  for index, antenna in site.antennas {
+    terms = Terms { max_load: antenna.capacity, min_room: 0 }
+    choices.push(Choices.of(ring, antenna, terms))
+    if antenna.aimed is some(today) { kept[index] = Choices.of(ring, antenna, terms, today) }
+  }
+
+  budget = Budget { max_turns: min(turns, kept.size), kept }
+  Sweeper.new(choices, List.filled_by(site.antennas.size, i => [Size(i)]), budget)
+}
+
+// Sweeps one lap from due north, with the antennas in any order.
+fn best_runs_of(site: Site) -> List<Run> {
+  ring = Ring.of(site)
+  any_order = any_order_sweeper(site, 0)
+  sweep = any_order.sweep(0, ring.lap(), 0, keeps_ties: true) else panic("nobody is needed")
+  any_order.best_ending(sweep, Scorer.new(site.antennas, ring)).runs()
+}
+
+fn best_runs(text: Str) -> List<Run> { best_runs_of(site_file.parse(text)) }
+
+fn random_row(edit rng: random.Rng, lap: Int) -> Row {
+  first = rng.below(lap + 1)
+  Row { first, served: List.filled_by(1 + rng.below(lap + 1), _ => rng.below(20)).sorted() }
+}
+
 test "a sweep finds the best order, whatever it's told is needed" {
   any_order = sweeper([[0], [1]])
   sweep = any_order.sweep(0, 6, each(0..=5)) else panic("five can be served")
@@ -38,20 +67,6 @@ test "antennas in one chain keep their order" {
 }
 
 test "a stretch can pass due north" { expect sweeper([[0, 1]]).sweep(3, 9, 0)?.served() == 5 }
-
-// Sweeps one lap from due north, with the antennas in any order.
-fn best_runs_of(site: Site) -> List<Run> {
-  ring = Ring.of(site)
-  choices = site.antennas.map(antenna => {
-    Choices.of(ring, antenna, Terms { max_load: antenna.capacity, min_room: 0 })
-  })
-
-  any_order = Sweeper.new(choices, List.filled_by(choices.size, i => [Size(i)]))
-  sweep = any_order.sweep(0, ring.lap(), 0, keeps_ties: true) else panic("nobody is needed")
-  any_order.best_ending(sweep, Scorer.new(site.antennas, ring)).runs()
-}
-
-fn best_runs(text: Str) -> List<Run> { best_runs_of(site_file.parse(text)) }
 
 test "the best ending has the most even shares" {
   customers = List.filled_by(9, i => "customer c{i} {i} 100\n").join("")
@@ -95,25 +110,6 @@ test "the best ending matches a plain search where groups are long" (
   }
 
   expect merit_of(site, duties) == plain_best_from_north(site)
-}
-
-// Tries the antennas in any order, and may turn `turns` of those that are mounted.
-fn any_order_sweeper(site: Site, turns: Int) -> Sweeper {
-  ring = Ring.of(site)
-  var choices = List<Choices>(), kept = Map<Size, Choices>()
-  for index, antenna in site.antennas {
-    terms = Terms { max_load: antenna.capacity, min_room: 0 }
-    choices.push(Choices.of(ring, antenna, terms))
-    if antenna.aimed is some(today) { kept[index] = Choices.of(ring, antenna, terms, today) }
-  }
-
-  budget = Budget { max_turns: min(turns, kept.size), kept }
-  Sweeper.new(choices, List.filled_by(site.antennas.size, i => [Size(i)]), budget)
-}
-
-fn random_row(edit rng: random.Rng, lap: Int) -> Row {
-  first = rng.below(lap + 1)
-  Row { first, served: List.filled_by(1 + rng.below(lap + 1), _ => rng.below(20)).sorted() }
 }
 
 test "a row is raised to the best of all the runs that end at each place" (seed: u32) {
