@@ -1,25 +1,29 @@
 #!/usr/bin/env python3
-"""Compares the built program's plans for one mast of more than eight antennas, after quarter turns."""
+"""Compares the built program's plans for one mast of more than eight antennas, as its site is rotated."""
 import random
 
-from runs import counts, large_mast
+from runs import checked_plan, counts
+from sites import Site, many_antennas_site
 
 
-def quarter_turned(antennas, forbidden, customers):
-    return (
-        {name: (*antenna[:3], *((aimed + 90) % 360 for aimed in antenna[3:])) for name, antenna in antennas.items()},
-        [((start + 90) % 360, (end + 90) % 360) for start, end in forbidden],
-        {name: (north, -east) for name, (east, north) in customers.items()},
+def rotated_by_90(site):
+    return Site(
+        {
+            name: antenna if antenna.aimed is None else antenna._replace(aimed=(antenna.aimed + 90) % 360)
+            for name, antenna in site.antennas.items()
+        },
+        [((start + 90) % 360, (end + 90) % 360) for start, end in site.forbidden],
+        {name: (north, -east) for name, (east, north) in site.customers.items()},
     )
 
 
-# A quarter turn of the whole site changes neither the number served nor the number turned.
+# Rotating the whole site by 90° changes neither the number served nor the number turned.
 for seed in range(40):
     rng = random.Random(seed)
-    site = large_mast(rng, [9, 12, 13, 16][seed % 4])
+    site = many_antennas_site(rng, [9, 12, 13, 16][seed % 4])
     options = dict(turns=rng.choice([None, None, 0, 3]), room=rng.choice([0, 2]), whole=rng.choice([False, True]))
-    turned = site
+    rotated = site
     for _ in range(rng.randint(1, 3)):
-        turned = quarter_turned(*turned)
-    before, after = counts(*site, **options), counts(*turned, **options)
+        rotated = rotated_by_90(rotated)
+    before, after = counts(checked_plan(site, **options)), counts(checked_plan(rotated, **options))
     assert before == after, f"seed {seed}: served and turned {before}, and then {after}"

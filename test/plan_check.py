@@ -37,17 +37,16 @@ def total_swing(today, planned):
 
 
 class PrintedPlan:
-    def __init__(self, antennas, forbidden, customers, output, turns=None, room=0, whole=False):
-        """An antenna is its width, range and capacity, and then its bearing if it's mounted."""
+    def __init__(self, site, output, turns=None, room=0, whole=False):
         self.antennas = {
-            name: Antenna(hundredths(w), r, c, hundredths(aimed[0]) % TURN if aimed else None)
-            for name, (w, r, c, *aimed) in antennas.items()
+            name: Antenna(hundredths(each.width), each.range, each.capacity, None if each.aimed is None else hundredths(each.aimed) % TURN)
+            for name, each in site.antennas.items()
         }
         self.max_turns, self.min_room, self.is_whole = turns, hundredths(room), whole
-        self.forbidden = [(hundredths(start), hundredths(end - start) % TURN) for start, end in forbidden]
+        self.forbidden = [(hundredths(start), hundredths(end - start) % TURN) for start, end in site.forbidden]
         self.customers = {
             name: Customer(angle_of(east, north), east**2 + north**2, line)
-            for line, (name, (east, north)) in enumerate(customers.items())
+            for line, (name, (east, north)) in enumerate(site.customers.items())
         }
 
         assert output.endswith("\n")
@@ -58,13 +57,17 @@ class PrintedPlan:
             assert self.reasons, "an empty list isn't printed"
 
         self.beams = {}
-        assert len(sections) == len(antennas)
-        for name, (heading, *lines) in zip(antennas, sections):
+        assert len(sections) == len(self.antennas)
+        for name, (heading, *lines) in zip(self.antennas, sections):
             assert heading.startswith(f"{name}: "), heading
             if (heading, lines) != (f"{name}: switch off, {self.why_off(self.antennas[name])}", []):
                 self.beams[name] = self.read_beam(self.antennas[name], heading[len(name) + 2 :], lines)
         self.servers = {member: name for name, beam in self.beams.items() for member in beam.members}
         self.turned = [name for name, beam in self.beams.items() if self.antennas[name].aimed not in (None, beam.aim)]
+
+    def kind_of(self, name):
+        antenna = self.antennas[name]
+        return antenna.width, antenna.range, antenna.capacity
 
     def why_off(self, antenna):
         if antenna.aimed is not None:
@@ -114,8 +117,8 @@ class PrintedPlan:
             assert self.is_true(name, reason, across), f"{name}: {reason}"
 
     def check_swings(self):
-        for kind in {self.antennas[name][:3] for name in self.turned}:
-            alike = [name for name in self.turned if self.antennas[name][:3] == kind]
+        for kind in {self.kind_of(name) for name in self.turned}:
+            alike = [name for name in self.turned if self.kind_of(name) == kind]
             today, planned = [self.antennas[name].aimed for name in alike], [self.beams[name].aim for name in alike]
             assert total_swing(today, planned) == min(total_swing(today, other) for other in itertools.permutations(planned))
 
@@ -146,7 +149,7 @@ class PrintedPlan:
             heir = self.servers[beam.members[0]]
             assert set(self.beams[heir].members) == set(beam.members), name
             assert heir == name or (name in exact.turned and heir in exact.turned), name
-            assert self.antennas[heir][:3] == self.antennas[name][:3], name
+            assert self.kind_of(heir) == self.kind_of(name), name
             nearest = (beam.aim + 50) // 100 * 100
             other = nearest + (100 if nearest <= beam.aim else -100)
             if beam.aim == self.antennas[name].aimed:
@@ -161,8 +164,8 @@ class PrintedPlan:
             outcomes.append(outcome)
 
         # Equal antennas only trade aims to swing less.
-        for kind in {self.antennas[name][:3] for name in exact.turned}:
-            alike = [name for name in exact.turned if self.antennas[name][:3] == kind]
+        for kind in {self.kind_of(name) for name in exact.turned}:
+            alike = [name for name in exact.turned if self.kind_of(name) == kind]
             today = [self.antennas[name].aimed for name in alike]
             own, printed = [aims[name] for name in alike], [self.beams[name].aim for name in alike]
             assert own == printed or total_swing(today, printed) < total_swing(today, own), alike
