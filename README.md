@@ -105,7 +105,8 @@ so don't round it by hand.
 3. Then it evens out the loads as shares of capacity, by lowering the largest share, then the next, and
    so on. An antenna that's off has a share of 0.
 4. Then it widens the smallest room for error, then the next, and so on. These are the rooms before
-   rounding, so with `--whole` the order of the lines can change a printed room by up to half a degree.
+   rounding, so where plans tie, the order of the lines can change a room that `--whole` prints by up to
+   half a degree.
 
 With up to eight antennas, the plan is the best by all four. With nine to twelve, the last two are best
 effort, and can depend on the order of the lines. With thirteen or more, all four are, and the plan may warn:
@@ -158,7 +159,7 @@ the plans that keep them, and a plan that fails it stops the program.
 - Tests on drawn sites cover the other rules that NOTES.md says must always hold, that `--whole` picks the
   nearest safe degree, and that the search ends and passes its check.
 - Both lists above rest on reading the site and the options, on turning the plan into text, and on each
-  bearing pointing where it should. Scripts check those by trigonometry, on every line of the printed plan.
+  bearing pointing where it should. Those have tests, and scripts check printed plans by trigonometry.
 
 To run the proofs and the tests, use `stet prove` and `stet test --scripts`. To read the code, start at
 src/planner.stet.

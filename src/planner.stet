@@ -12,9 +12,12 @@ import ./sites { Site }
 import ./swings { with_least_swing }
 
 type MastSize =
-  | small   // Every sweep tries every order of the antennas. The plan is the best in all four ways.
-  | medium  // Every order is tried for the number served and turned. The rest is best effort.
-  | large   // Only some orders may be tried, so even the number served is best effort.
+  // Up to eight antennas. Every sweep tries every order, and the plan is the best in all four ways.
+  | small
+  // Up to twelve. Every order is tried for the number served and turned. The rest is best effort.
+  | medium
+  // Any more. Orders may be missing, so even the number served is best effort, and it may warn.
+  | large
 
 // With up to this many antennas, every order can be tried a few times. Each one doubles the time.
 const max_medium_antennas = 12
